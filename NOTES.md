@@ -1,0 +1,14 @@
+# Notes
+
+## Open questions
+- **Does a rollback hold back other releases?** SPEC.md's summary says "every promotion is refused", and its details say "any rollback action for that release". The package follows the details: it refuses every promotion of that release, at any stage, and no other's. Otherwise one abandoned rollback would also block the release that fixes it.
+- **Should the queue survive a restart?** SPEC.md doesn't ask for that, so the queue is in memory. A restarted program has forgotten its actions and its refusals until the verdicts are reported again.
+- **May an operator clear an abandoned rollback?** SPEC.md gives no way, so there is none, and that release stays refused.
+
+## Rules that must always hold
+1. A release is never promoted while one of its rollbacks is unfinished or has failed for good, and nothing else holds it back.
+2. A verdict queues each of its actions once, however often it's reported.
+3. An action is never attempted more often than its limit allows, nor again once it has succeeded.
+4. Each retry waits at least as long as the one before.
+5. No action is lost: each one is attempted when it's due, until it succeeds or runs out of attempts.
+6. An abandoned action stays listed, with its last error.
