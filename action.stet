@@ -1,0 +1,82 @@
+// One queued action, from its first attempt until it succeeds or is abandoned.
+
+import ./retry { Retry }
+
+pub type Verdict = pass | degraded | failed
+
+// Only a rollback holds back a promotion.
+pub type Kind = rollback | pause | announcement
+
+// A verdict on one stage of a release. Two reports that agree on all three are the same verdict.
+pub data Report { release: Text, stage: Text, verdict: Verdict }
+
+// What was registered for a verdict, apart from the code to run.
+internal data Plan { name: Text, kind: Kind, retry: Retry }
+
+internal type Outcome = success | failure(Text)
+
+// A waiting action holds the time when its next attempt is due.
+internal type Progress = waiting(MonotonicTime) | running | done | abandoned
+
+internal type Action {
+  pub readonly report: Report,
+  pub readonly plan: Plan,
+  pub readonly progress: Progress,
+  pub readonly attempts: Int = 0,     // This includes one that's running.
+  pub readonly delay: Duration = 0s,  // The latest delay before a retry.
+  pub readonly last_error: Text? = none,
+}
+  claim 0 <= @attempts <= @plan.retry.max_attempts
+  claim if @progress is :waiting(_) { @attempts < @plan.retry.max_attempts }
+  claim if @progress is :abandoned {
+    @attempts == @plan.retry.max_attempts and @last_error is not none
+  }
+
+  claim @delay <= @plan.retry.max_delay
+  claim every method { @follows(old self) }
+
+// Says how an action may change: it keeps its purpose, nothing is counted back, and an end is
+// final.
+internal spec fn Action.follows(self, earlier: Action) -> Bool {
+  @report == earlier.report
+    and @plan == earlier.plan
+    and @attempts >= earlier.attempts
+    and @delay >= earlier.delay
+    and if earlier.progress is :done | :abandoned { identical(self, earlier) }
+}
+
+internal fn Action.new(take report: Report, take plan: Plan, now: MonotonicTime) -> Action {
+  Action { report, plan, progress: :waiting(now) }
+}
+
+// An attempt is counted as it starts, since one that's interrupted may still have had its effect.
+internal fn Action.start(edit self) {
+  require @progress is :waiting(_)
+  claim @progress is :running and @attempts == old @attempts + 1
+
+  @attempts += 1
+  @progress = :running
+}
+
+internal fn Action.finish(edit self, take outcome: Outcome, now: MonotonicTime) {
+  require @progress is :running
+  claim @attempts == old @attempts
+  claim (@progress is :done) == (old outcome is :success)
+  claim if old outcome is :failure(error) { @last_error == error }
+  claim if old outcome is :failure(_) and @attempts < @plan.retry.max_attempts {
+    @progress == :waiting(now + @delay) and @delay >= @plan.retry.first_delay
+  }
+
+  :failure(error) = outcome else {
+    @progress = :done
+    return
+  }
+
+  @last_error = error
+  if @attempts == @plan.retry.max_attempts {
+    @progress = :abandoned
+  } else {
+    @delay = @plan.retry.next_delay(@delay)
+    @progress = :waiting(now + @delay)
+  }
+}
