@@ -3,6 +3,12 @@
 
 pub module
 
+import ./action
 import ./retry
+import ./status
 
 pub type Retry = retry.Retry
+pub type Verdict = action.Verdict
+pub type Kind = action.Kind
+pub type State = status.State
+pub type Status = status.Status

@@ -1,0 +1,57 @@
+// What a dashboard shows of an action.
+
+import json { Json }
+import time
+import ./action { Action, Kind, Verdict }
+
+// An action is `queued` until its first attempt, and `retrying` between a failure and the next.
+pub type State = queued | running | retrying | done | abandoned
+
+pub data Status {
+  release: Text,
+  stage: Text,
+  verdict: Verdict,
+  name: Text,
+  kind: Kind,
+  state: State,
+  attempts: Int,  // This includes one that's running.
+  max_attempts: Int,
+  next_attempt_in: time.Seconds?,  // This is none unless it's queued or retrying, and 0s if due.
+  last_error: Text?,               // This is kept even if a later attempt succeeds.
+}
+
+pub Status is Json
+
+Status is Shown {
+  fn text(self) -> Text {
+    var line = "{@release} at {@stage} ({@verdict.name}): {@kind.name} \"{@name}\" is {@state.name}"
+    if @state is :retrying and @next_attempt_in is some(delay) { line += " in {delay}" }
+    if @attempts > 0 { line += ", attempts: {@attempts} of {@max_attempts}" }
+    if @last_error is some(error) { line += ", last error: {error}" }
+    line
+  }
+}
+
+internal fn status_of(action: Action, now: MonotonicTime) -> Status {
+  claim (result.state is :done) == (action.progress is :done)
+  claim (result.state is :abandoned) == (action.progress is :abandoned)
+  claim result.last_error == action.last_error
+
+  Status {
+    release: action.report.release,
+    stage: action.report.stage,
+    verdict: action.report.verdict,
+    name: action.plan.name,
+    kind: action.plan.kind,
+    state: match action.progress {
+      :waiting(_) => if action.attempts == 0 { :queued } else { :retrying }
+      :running => :running
+      :done => :done
+      :abandoned => :abandoned
+    },
+    attempts: action.attempts,
+    max_attempts: action.plan.retry.max_attempts,
+    next_attempt_in: if action.progress is :waiting(due) { max(due - now, 0s) } else { none },
+    last_error: action.last_error,
+  }
+}

@@ -1,0 +1,33 @@
+import json
+import ./action { Plan, Report }
+import ./retry { Retry }
+
+const start = MonotonicTime.distant_past()
+
+fn queued_pause() -> Action {
+  report = Report { release: "api-2.4", stage: "10%", verdict: :degraded }
+  Action(report, Plan { name: "hold", kind: :pause, retry: Retry { first_delay: 5s } }, start)
+}
+
+test "a status says what's pending and why" {
+  var action = queued_pause()
+  expect "{status_of(action, start)}" == `api-2.4 at 10% (degraded): pause "hold" is queued`
+
+  action.start()
+  running = status_of(action, start)
+  expect running.state is :running and running.next_attempt_in is none
+
+  action.finish(:failure("busy"), start)
+  expect "{status_of(action, start + 2s)}"
+    == `api-2.4 at 10% (degraded): pause "hold" is retrying in 3s, attempts: 1 of 5, last error: busy`
+  expect status_of(action, start + 1h).next_attempt_in == 0s
+}
+
+test "a status can be sent as JSON" {
+  var action = queued_pause()
+  action.start()
+  action.finish(:failure("busy"), start)
+  expect json.encode(status_of(action, start))
+    == `{"release":"api-2.4","stage":"10%","verdict":"degraded","name":"hold","kind":"pause",`
+      + `"state":"retrying","attempts":1,"max_attempts":5,"next_attempt_in":5,"last_error":"busy"}`
+}
