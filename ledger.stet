@@ -2,7 +2,7 @@
 // since a verdict may be repeated at any time and an abandoned action has to stay listed.
 
 import idmap { Groups, Id, IdMap, NamedIdMap }
-import ./action { Action, Plan, Report }
+import ./action { Action, Outcome, Plan, Report }
 import ./status { Status, status_of }
 
 // Says whether a verdict was new. If it was a duplicate, nothing has been queued.
@@ -11,11 +11,18 @@ pub type Receipt = accepted | duplicate
 // A release is just a name that actions are linked to.
 type Release {}
 
+// The next attempt of a waiting action.
+type Appointment { due: MonotonicTime, id: Id<Action> }
+
+// An attempt that has been started, and the action as it was then.
+internal data Started { id: Id<Action>, action: Action }
+
 pub port type Ledger {
   reported: Set<Report> = Set(),
   releases: NamedIdMap<Text, Release> = NamedIdMap.new(),
   actions: IdMap<Action> = IdMap.new(),
   links: Groups<Release, Action> = Groups.new(),
+  schedule: Heap<Appointment> = Heap(),
 }
   claim @links.joins(@releases.by_id, @actions)
 
@@ -30,9 +37,36 @@ internal fn Ledger.record(edit self, report: Report, plans: [Plan], now: Monoton
   for plan in plans {
     id = @actions.add(Action(report, plan, now))
     @links.put(release, id)
+    @schedule.push(Appointment { due: now, id }, is_earlier)
   }
 
   :accepted
+}
+
+internal fn Ledger.next_due(self) -> MonotonicTime? { @schedule.peek()?.due }
+
+// Starts the attempt that has been due for longest, if any is due.
+internal fn Ledger.start_next(edit self, now: MonotonicTime) -> Started? {
+  if try @next_due() > now { return none }
+  id = (try @schedule.pop(is_earlier)).id
+  edit action = @actions.at(id)
+  action.start()
+  Started { id, action }
+}
+
+// Records how an attempt ended. Only the first outcome for each attempt counts, so that a cleanup
+// may call this again.
+internal fn Ledger.finish(
+  edit self,
+  id: Id<Action>,
+  attempt: Int,
+  outcome: Outcome,
+  now: MonotonicTime,
+) {
+  edit action = @actions.get(id) else return
+  if action.progress is not :running or action.attempts != attempt { return }
+  action.finish(outcome, now)
+  if action.progress is :waiting(due) { @schedule.push(Appointment { due, id }, is_earlier) }
 }
 
 internal fn Ledger.statuses(self, now: MonotonicTime) -> List<Status> {
@@ -45,4 +79,9 @@ internal fn Ledger.statuses_of(self, release: Str, now: MonotonicTime) -> List<S
 
 fn Ledger.ids_of(self, release: Str) -> [Id<Action>] {
   @links.members_of(@releases.find(release) else return [])
+}
+
+// No action is removed, so ids grow, and a tie goes to the action that was queued first.
+fn is_earlier(a: Appointment, b: Appointment) -> Bool {
+  a.due < b.due or (a.due == b.due and a.id.number() < b.id.number())
 }

@@ -29,3 +29,42 @@ test "another release, stage or verdict isn't a duplicate" {
   expect ledger.statuses_of("api", start).map(status => status.stage) == ["10%", "50%", "10%"]
   expect ledger.statuses_of("db", start).is_empty()
 }
+
+// Makes the next attempt, which has to be due, and returns its action's kind.
+fn Ledger.attempt(edit self, now: MonotonicTime, outcome: Outcome) -> Kind {
+  started = @start_next(now) else panic("an attempt is due")
+  @finish(started.id, started.action.attempts, outcome, now)
+  started.action.plan.kind
+}
+
+test "actions that are due together start in the order they were queued" {
+  var ledger = Ledger()
+  kinds: List<Kind> = [:pause, :announcement, :rollback, :announcement, :pause]
+  _ = ledger.record(report("api"), kinds.map(kind => plan(kind)), start)
+  expect kinds.map(_ => ledger.attempt(start, :success)) == kinds
+  expect ledger.next_due() is none
+}
+
+test "a retry starts when it's due, and not after its limit" {
+  var ledger = Ledger()
+  _ = ledger.record(report("api"), [plan(:rollback, max_attempts: 2)], start)
+  _ = ledger.attempt(start, :failure("busy"))
+  expect ledger.next_due() == start + 1s and ledger.start_next(start + 1s - 1us) is none
+
+  _ = ledger.attempt(start + 1s, :failure("down"))
+  expect ledger.start_next(MonotonicTime.distant_future()) is none
+  expect ledger.statuses(start) is [Status { state: :abandoned, last_error: some("down"), .. }]
+}
+
+test "a second outcome for an attempt is ignored, even while the next one runs" {
+  var ledger = Ledger()
+  _ = ledger.record(report("api"), [plan(:rollback)], start)
+  id = ledger.start_next(start)?.id else panic("an attempt is due")
+  ledger.finish(id, 1, :failure("busy"), start)
+  ledger.finish(id, 1, :success, start)
+  expect ledger.statuses(start)[0].state is :retrying
+
+  _ = ledger.start_next(start + 1s)
+  ledger.finish(id, 1, :success, start + 1s)
+  expect ledger.statuses(start)[0].state is :running
+}
