@@ -49,6 +49,10 @@ internal fn Action.new(take report: Report, take plan: Plan, now: MonotonicTime)
   Action { report, plan, progress: :waiting(now) }
 }
 
+internal fn Action.blocks_promotion(self) -> Bool {
+  @plan.kind is :rollback and @progress is not :done
+}
+
 // An attempt is counted as it starts, since one that's interrupted may still have had its effect.
 internal fn Action.start(edit self) {
   require @progress is :waiting(_)

@@ -8,6 +8,16 @@ import ./status { Status, status_of }
 // Says whether a verdict was new. If it was a duplicate, nothing has been queued.
 pub type Receipt = accepted | duplicate
 
+// `rollbacks` lists each one that's unfinished or abandoned.
+pub data PromotionRefused { release: Text, rollbacks: List<Status> }
+
+PromotionRefused is Shown {
+  fn text(self) -> Text {
+    reasons = @rollbacks.map(rollback => "{rollback}")
+    "{@release} can't be promoted: {reasons.join("; ")}"
+  }
+}
+
 // A release is just a name that actions are linked to.
 type Release {}
 
@@ -67,6 +77,14 @@ internal fn Ledger.finish(
   if action.progress is not :running or action.attempts != attempt { return }
   action.finish(outcome, now)
   if action.progress is :waiting(due) { @schedule.push(Appointment { due, id }, is_earlier) }
+}
+
+internal fn Ledger.check_promotion(self, release: Str, now: MonotonicTime) fails PromotionRefused {
+  blocking = @ids_of(release).filter(id => @actions.at(id).blocks_promotion())
+  if blocking.is_empty() { return }
+
+  rollbacks = blocking.map(id => status_of(@actions.at(id), now))
+  fail PromotionRefused { release, rollbacks }
 }
 
 internal fn Ledger.statuses(self, now: MonotonicTime) -> List<Status> {

@@ -68,3 +68,40 @@ test "a second outcome for an attempt is ignored, even while the next one runs" 
   ledger.finish(id, 1, :success, start + 1s)
   expect ledger.statuses(start)[0].state is :running
 }
+
+test "a release is refused until each of its rollbacks has succeeded" {
+  var ledger = Ledger()
+  _ = ledger.record(report("api", "10%"), [plan(:rollback)], start)
+  _ = ledger.record(report("api", "50%"), [plan(:rollback)], start)
+  _ = ledger.attempt(start, :failure("busy"))
+  expect ledger.check_promotion("api", start) fails PromotionRefused {
+    rollbacks: [Status { state: :retrying, .. }, Status { state: :queued, .. }],
+    ..,
+  }
+
+  _ = ledger.attempt(start, :success)
+  started = ledger.start_next(start + 1s) else panic("the retry is due")
+  expect ledger.check_promotion("api", start) fails PromotionRefused {
+    rollbacks: [Status { state: :running, .. }],
+    ..,
+  }
+
+  ledger.finish(started.id, 2, :success, start + 1s)
+  expect ledger.check_promotion("api", start) succeeds
+}
+
+test "an abandoned rollback refuses its own release for good, even after a pass" {
+  var ledger = Ledger()
+  _ = ledger.record(report("api"), [plan(:rollback, max_attempts: 1)], start)
+  _ = ledger.attempt(start, :failure("down"))
+  _ = ledger.record(report("api", verdict: :pass), [], start)
+  expect ledger.check_promotion("api", MonotonicTime.distant_future()) fails PromotionRefused { .. }
+  expect ledger.check_promotion("web", start) succeeds
+}
+
+test "pauses and announcements don't hold a release back" {
+  var ledger = Ledger()
+  _ = ledger.record(report("api"), [plan(:pause, max_attempts: 1), plan(:announcement)], start)
+  _ = ledger.attempt(start, :failure("down"))
+  expect ledger.check_promotion("api", start) succeeds
+}
