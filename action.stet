@@ -8,7 +8,7 @@ pub type Verdict = pass | degraded | failed
 pub type Kind = rollback | pause | announcement
 
 // A verdict on one stage of a release. Two reports that agree on all three are the same verdict.
-pub data Report { release: Text, stage: Text, verdict: Verdict }
+internal data Report { release: Text, stage: Text, verdict: Verdict }
 
 // What was registered for a verdict, apart from the code to run.
 internal data Plan { name: Text, kind: Kind, retry: Retry }

@@ -27,7 +27,7 @@ type Appointment { due: MonotonicTime, id: Id<Action> }
 // An attempt that has been started, and the action as it was then.
 internal data Started { id: Id<Action>, action: Action }
 
-pub port type Ledger {
+internal port type Ledger {
   reported: Set<Report> = Set(),
   releases: NamedIdMap<Text, Release> = NamedIdMap.new(),
   actions: IdMap<Action> = IdMap.new(),
@@ -36,7 +36,7 @@ pub port type Ledger {
 }
   claim @links.joins(@releases.by_id, @actions)
 
-pub fn Ledger.new() -> Ledger { Ledger {} }
+internal fn Ledger.new() -> Ledger { Ledger {} }
 
 // Queues an action for each plan, unless this verdict has been reported before.
 internal fn Ledger.record(edit self, report: Report, plans: [Plan], now: MonotonicTime) -> Receipt {

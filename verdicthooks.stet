@@ -1,9 +1,13 @@
 // Runs the actions that follow a canary verdict, with retries, and refuses to promote a release
 // until its rollbacks have succeeded.
+//
+// `Hooks` holds the code to run, which Stet keeps out of shared state. `Queue` holds
+// all the state, so that any task can check a promotion or list the actions while others run.
 
 pub module
 
-import ./action
+import ./action { Outcome, Plan, Report }
+import ./ledger { Ledger }
 import ./retry
 import ./status
 
@@ -12,3 +16,77 @@ pub type Verdict = action.Verdict
 pub type Kind = action.Kind
 pub type State = status.State
 pub type Status = status.Status
+pub type Receipt = ledger.Receipt
+pub type PromotionRefused = ledger.PromotionRefused
+
+// Provide this once, around everything that uses the package: `with Queue = new_queue() { … }`.
+pub locked port Queue = Ledger
+
+pub fn new_queue() -> Ledger { Ledger() }
+
+// What an action is told each time that it runs. `number` is 1 the first time.
+pub data Attempt { release: Text, stage: Text, verdict: Verdict, name: Text, number: Int }
+
+// The actions that are registered for each verdict. Make one inside `runs.keeping`.
+pub type Hooks { hooks: List<Hook> = [] }
+
+type Hook { verdict: Verdict, plan: Plan, run: later fn(Attempt) -> Outcome }
+
+pub data NameTaken { verdict: Verdict, name: Text }
+
+NameTaken is Shown {
+  fn text(self) -> Text {
+    "the verdict {@verdict.name} already has an action named \"{@name}\""
+  }
+}
+
+pub fn Hooks.new() -> Hooks { Hooks {} }
+
+// Registers `run` for every `verdict` that's reported from now on. An attempt succeeds if `run`
+// returns. If it fails, the failure's text is kept as the action's last error.
+pub fn Hooks.on<E: Shown>(
+  edit self,
+  verdict: Verdict,
+  kind: Kind,
+  name: Str,
+  retry: Retry = Retry {},
+  run: concurrent fn(Attempt) fails E,
+) fails NameTaken {
+  from run
+
+  if @find(verdict, name) is not none { fail NameTaken { verdict, name } }
+  @hooks.push(Hook {
+    verdict,
+    plan: Plan { name, kind, retry },
+    run: attempt => {
+      run(attempt) catch failure { return :failure("{failure}") }
+      :success
+    },
+  })
+}
+
+fn Hooks.find(self, verdict: Verdict, name: Str) -> read Hook? {
+  @hooks.first_where(hook => hook.verdict == verdict and hook.plan.name == name)
+}
+
+// Queues the verdict's actions, without running them. If this stage of this release has already had
+// the same verdict, it does nothing.
+pub fn Hooks.report(self, release: Str, stage: Str, verdict: Verdict) -> ignorable Receipt
+    uses Queue, Clock {
+  plans = @hooks.filter_map(hook => if hook.verdict == verdict { hook.plan } else { none })
+  Queue.record(Report { release, stage, verdict }, plans, Clock.monotonic())
+}
+
+// Fails while any of the release's rollbacks is unfinished or has been abandoned. Call it just
+// before each promotion, since a new verdict may change the answer.
+pub fn check_promotion(release: Str) fails PromotionRefused uses Queue, Clock {
+  Queue.check_promotion(release, Clock.monotonic())
+}
+
+// Lists every action, in the order they were queued.
+pub fn actions() -> List<Status> uses Queue, Clock { Queue.statuses(Clock.monotonic()) }
+
+// Lists one release's actions, in the order they were queued.
+pub fn actions_of(release: Str) -> List<Status> uses Queue, Clock {
+  Queue.statuses_of(release, Clock.monotonic())
+}
