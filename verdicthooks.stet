@@ -6,8 +6,10 @@
 
 pub module
 
-import ./action { Outcome, Plan, Report }
-import ./ledger { Ledger }
+import idmap { Id }
+import tasks
+import ./action { Action, Outcome, Plan, Report }
+import ./ledger { Ledger, Started }
 import ./retry
 import ./status
 
@@ -75,6 +77,53 @@ pub fn Hooks.report(self, release: Str, stage: Str, verdict: Verdict) -> ignorab
     uses Queue, Clock {
   plans = @hooks.filter_map(hook => if hook.verdict == verdict { hook.plan } else { none })
   Queue.record(Report { release, stage, verdict }, plans, Clock.monotonic())
+}
+
+// Makes one attempt at each action that's due now, and returns when they have all ended. They run
+// side by side, so a slow announcement can't hold up a rollback.
+pub fn Hooks.run_due(self) uses Queue, Clock, tasks {
+  now = Clock.monotonic()
+  tasks.workers(
+    max_tasks: tasks.unlimited,
+    () => if start_next(now) is some(started) { :ok(started) } else { :done },
+    started => @run(started),
+  )
+}
+
+// A canceled task starts nothing, since that would use up an attempt that couldn't work.
+fn start_next(now: MonotonicTime) -> Started? {
+  if tasks.is_canceled() { none } else { Queue.start_next(now) }
+}
+
+// A panic or a limit stops a task at once. Without this, its action would stay running forever.
+unique type Running { id: Id<Action>, attempt: Int }
+  cleanup finish(id, attempt, :failure("the attempt panicked or was stopped"))
+
+fn finish(id: Id<Action>, attempt: Int, outcome: Outcome) {
+  Queue.finish(id, attempt, outcome, Clock.monotonic())
+}
+
+fn Hooks.run(self, started: Started) {
+  running = Running { id: started.id, attempt: started.action.attempts }
+  finish(running.id, running.attempt, @attempt(started.action))
+}
+
+fn Hooks.attempt(self, action: Action) -> Outcome {
+  Report { release, stage, verdict } = action.report
+  name = action.plan.name
+
+  // Another Hooks may have queued the action.
+  hook = @find(verdict, name) else return :failure("these hooks have no action with this name")
+  attempt = Attempt { release, stage, verdict, name, number: action.attempts }
+  match tasks.within(action.plan.retry.attempt_timeout, () => hook.run(attempt)) {
+    :whole(outcome) => outcome
+
+    // An action that ignores an interrupted wait returns with its work half done.
+    :cut_short(outcome) => {
+      why = if tasks.is_canceled() { "the attempt was canceled" } else { "the attempt timed out" }
+      :failure(if outcome is :failure(error) { "{why}: {error}" } else { why })
+    }
+  }
 }
 
 // Fails while any of the release's rollbacks is unfinished or has been abandoned. Call it just

@@ -1,0 +1,132 @@
+import error
+import runs
+import sim
+import tasks
+import verdicthooks { Hooks, PromotionRefused, Retry, Status, actions, check_promotion }
+
+with verdicthooks
+
+port Traffic {
+  roll_back(release: Str, attempt: Int)
+}
+
+fn hooks_with_rollback(retry: Retry, first_success: Int) -> Hooks {
+  var hooks = Hooks()
+  hooks.on(:failed, :rollback, "roll back", retry, attempt => {
+    Traffic.roll_back(attempt.release, attempt.number)
+    if attempt.number < first_success { fail error.other("refused try {attempt.number}") }
+  })
+
+  hooks
+}
+
+test "a rollback is retried after growing delays, and its success lifts the refusal" {
+  runs.keeping(() => {
+    hooks = hooks_with_rollback(Retry { max_delay: 3s }, first_success: 5)
+    hooks.report("api", "10%", :failed)
+    hooks.run_due()
+    for failures, delay in [1s, 2s, 3s, 3s] {
+      expect actions()[0].next_attempt_in == delay
+      Clock.advance(delay - 1us)
+      hooks.run_due()
+      expect Traffic.roll_back.calls.size == failures + 1
+      expect check_promotion("api") fails PromotionRefused { .. }
+
+      Clock.advance(1us)
+      hooks.run_due()
+    }
+
+    expect check_promotion("api") succeeds
+    Clock.advance(24h)
+    hooks.report("api", "10%", :failed)
+    hooks.run_due()
+    expect Traffic.roll_back.calls.map(call => call.args.attempt) == [1, 2, 3, 4, 5]
+  })
+}
+
+test "an abandoned rollback stays listed, and the refusal gives its last error" {
+  runs.keeping(() => {
+    hooks = hooks_with_rollback(Retry { max_attempts: 2 }, first_success: 3)
+    for _ in 0..5 {
+      hooks.report("api", "10%", :failed)
+      hooks.run_due()
+      Clock.advance(1h)
+    }
+  })
+
+  expect Traffic.roll_back.calls.size == 2
+  expect actions() is [Status { state: :abandoned, last_error: some("refused try 2"), .. }]
+
+  var message = ""
+  check_promotion("api") catch refusal { message = "{refusal}" }
+  expect message
+    == `api can't be promoted: api at 10% (failed): rollback "roll back" is abandoned, `
+      + "attempts: 2 of 2, last error: refused try 2"
+}
+
+test "a panic fails only its own attempt" {
+  sim.allow_panics(1)
+  runs.keeping(() => {
+    var hooks = Hooks()
+    hooks.on(:failed, :rollback, "buggy", _ => panic("a bug in the action"))
+    hooks.on(:failed, :pause, "sound", _ => {})
+    hooks.report("api", "10%", :failed)
+    hooks.run_due()
+  })
+
+  expect actions().map(action => action.state) == [:retrying, :done]
+  expect actions()[0].last_error == "the attempt panicked or was stopped"
+}
+
+test "an attempt isn't left running when the work around its runner is stopped" {
+  sim.allow_panics(1)
+  _ = tasks.isolated(() => runs.keeping(() => {
+    var hooks = Hooks()
+    hooks.on(:failed, :rollback, "slow", _ => { _ = tasks.sleep(1h) })
+    hooks.report("api", "10%", :failed)
+    _ = tasks.all(() => hooks.run_due(), () => if tasks.sleep(1s) is :woke { panic("a bug") })
+  })) catch tasks.StopReport(_) {}
+
+  expect actions() is [Status { state: :retrying, attempts: 1, .. }]
+}
+
+test "an action that returns after it was cut short hasn't succeeded" {
+  runs.keeping(() => {
+    var hooks = Hooks()
+    hooks.on(:failed, :rollback, "a", Retry { attempt_timeout: 5s }, _ => { _ = tasks.sleep(1h) })
+    hooks.on(:failed, :rollback, "b", _ => { _ = tasks.sleep(1h) })
+    hooks.on(:failed, :rollback, "c", _ => if tasks.sleep(1h) is not :woke {
+      fail error.other("no reply")
+    })
+
+    hooks.report("api", "10%", :failed)
+    tasks.limit_waits(1m, () => hooks.run_due())
+  })
+
+  expect actions().all(action => action.state is :retrying)
+  expect actions().filter_map(action => action.last_error)
+    == ["the attempt timed out", "the attempt was canceled", "the attempt was canceled: no reply"]
+}
+
+test "a runner that's already canceled uses up no attempts" {
+  runs.keeping(() => {
+    hooks = hooks_with_rollback(Retry {}, first_success: 1)
+    hooks.report("api", "10%", :failed)
+    tasks.limit_waits(1s, () => {
+      _ = tasks.sleep(1h)
+      hooks.run_due()
+    })
+  })
+
+  expect actions() is [Status { state: :queued, attempts: 0, .. }]
+}
+
+test "hooks that lack a queued action fail its attempt" {
+  runs.keeping(() => {
+    hooks_with_rollback(Retry {}, first_success: 1).report("api", "10%", :failed)
+    Hooks().run_due()
+  })
+
+  expect actions()[0].last_error == "these hooks have no action with this name"
+  expect check_promotion("api") fails PromotionRefused { .. }
+}
