@@ -15,4 +15,18 @@ pub ManualClock is Clock {
   fn monotonic_micros(self) -> Int { @elapsed.micros() }
 }
 
-with Clock = replaceable(ManualClock {}), Queue = new_queue()
+pub data Post { channel: Text, message: Text, key: Text }
+
+// A channel that lists what's posted in `Channel.posts`. It refuses every post for as long as
+// `Channel.outage` holds a reason.
+pub shared type FakeChannel { pub readonly posts: List<Post> = [], pub outage: Text? = none }
+
+pub FakeChannel is Channel {
+  fn post(edit self, channel: Str, message: Str, key: Str) -> Channel.post {
+    if @outage is some(reason) { return :refused(reason) }
+    @posts.push(Post { channel, message, key })
+    :posted
+  }
+}
+
+with Clock = replaceable(ManualClock {}), Channel = replaceable(FakeChannel {}), Queue = new_queue()

@@ -29,6 +29,23 @@ pub fn new_queue() -> Ledger { Ledger() }
 // What an action is told each time that it runs. `number` is 1 the first time.
 pub data Attempt { release: Text, stage: Text, verdict: Verdict, name: Text, number: Int }
 
+// Returns a key that's the same for each attempt at an action, and differs between actions. An
+// attempt that timed out may have worked, so send this to a service that can ignore a repeat.
+pub fn Attempt.key(self) -> Text {
+  "{@release.percent_encode()}/{@stage.percent_encode()}/{@verdict.name}/{@name.percent_encode()}"
+}
+
+// The team's chat, which you provide if you call `Hooks.announce`. `key` is `Attempt.key`.
+pub port Channel {
+  post(channel: Str, message: Str, key: Str) within forever -> posted | refused(Text)
+}
+
+data NotPosted { reason: Text }
+
+NotPosted is Shown {
+  fn text(self) -> Text { @reason }
+}
+
 // The actions that are registered for each verdict. Make one inside `runs.keeping`.
 pub type Hooks { hooks: List<Hook> = [] }
 
@@ -65,6 +82,22 @@ pub fn Hooks.on<E: Shown>(
       :success
     },
   })
+}
+
+// Registers an announcement that posts the verdict to a channel, and is named after that channel.
+// For your own wording, use `on`.
+pub fn Hooks.announce(edit self, verdict: Verdict, channel: Str, retry: Retry = Retry {})
+    fails NameTaken uses Channel {
+  @on(verdict, :announcement, channel, retry, attempt => post_verdict(channel, attempt))
+}
+
+fn post_verdict(channel: Str, attempt: Attempt) fails NotPosted {
+  message = "Canary verdict for {attempt.release} at {attempt.stage}: {attempt.verdict.name}"
+  match Channel.post(channel, message, attempt.key()) {
+    :posted => {}
+    :refused(reason) => fail NotPosted { reason }
+    :timed_out | :canceled | :malformed => fail NotPosted { reason: "the channel didn't answer" }
+  }
 }
 
 fn Hooks.find(self, verdict: Verdict, name: Str) -> read Hook? {

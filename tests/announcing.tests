@@ -1,0 +1,50 @@
+import runs
+import verdicthooks { Attempt, Channel, Hooks, Post, actions }
+
+with verdicthooks
+
+test "an announcement is posted once the channel is back" {
+  runs.keeping(() => {
+    var hooks = Hooks()
+    hooks.announce(:degraded, "#releases")
+    hooks.report("api-2.4", "10%", :degraded)
+
+    Channel.outage = "rate limited"
+    hooks.run_due()
+    expect Channel.posts.is_empty() and actions()[0].last_error == "rate limited"
+
+    Channel.outage = none
+    Clock.advance(1s)
+    hooks.run_due()
+  })
+
+  expect actions()[0].state is :done
+  expect Channel.posts == [
+    Post {
+      channel: "#releases",
+      message: "Canary verdict for api-2.4 at 10%: degraded",
+      key: "api-2.4/10%25/degraded/%23releases",
+    },
+  ]
+}
+
+test "a post with no answer is tried again with the same key" {
+  Channel.post.answer_next(each(:timed_out, :canceled, :malformed))
+  runs.keeping(() => {
+    var hooks = Hooks()
+    hooks.announce(:pass, "#releases")
+    hooks.report("api-2.4", "10%", :pass)
+    hooks.run_due()
+    expect actions()[0].state is :retrying
+
+    Clock.advance(1s)
+    hooks.run_due()
+  })
+
+  expect Channel.post.calls is [first, second] and first.args.key == second.args.key
+}
+
+test "a slash in a name can't give two actions the same key" {
+  attempt = Attempt { release: "a/b", stage: "c", verdict: :pass, name: "n", number: 1 }
+  expect attempt.key() != Attempt { ..attempt, release: "a", stage: "b/c" }.key()
+}
