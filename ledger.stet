@@ -2,6 +2,7 @@
 // since a verdict may be repeated at any time and an abandoned action has to stay listed.
 
 import idmap { Groups, Id, IdMap, NamedIdMap }
+import tasks { Notify }
 import ./action { Action, Outcome, Plan, Report }
 import ./status { Status, status_of }
 
@@ -33,10 +34,11 @@ internal port type Ledger {
   actions: IdMap<Action> = IdMap.new(),
   links: Groups<Release, Action> = Groups.new(),
   schedule: Heap<Appointment> = Heap(),
+  scheduled: Notify,
 }
   claim @links.joins(@releases.by_id, @actions)
 
-internal fn Ledger.new() -> Ledger { Ledger {} }
+internal fn Ledger.new(scheduled: Notify) -> Ledger { Ledger { scheduled } }
 
 // Queues an action for each plan, unless this verdict has been reported before.
 internal fn Ledger.record(edit self, report: Report, plans: [Plan], now: MonotonicTime) -> Receipt {
@@ -50,8 +52,12 @@ internal fn Ledger.record(edit self, report: Report, plans: [Plan], now: Monoton
     @schedule.push(Appointment { due: now, id }, is_earlier)
   }
 
+  @scheduled.wake_all()
   :accepted
 }
+
+// This is woken whenever an attempt is scheduled.
+internal fn Ledger.on_scheduled(self) -> Notify { @scheduled }
 
 internal fn Ledger.next_due(self) -> MonotonicTime? { @schedule.peek()?.due }
 
@@ -76,7 +82,10 @@ internal fn Ledger.finish(
   edit action = @actions.get(id) else return
   if action.progress is not :running or action.attempts != attempt { return }
   action.finish(outcome, now)
-  if action.progress is :waiting(due) { @schedule.push(Appointment { due, id }, is_earlier) }
+  if action.progress is :waiting(due) {
+    @schedule.push(Appointment { due, id }, is_earlier)
+    @scheduled.wake_all()
+  }
 }
 
 internal fn Ledger.check_promotion(self, release: Str, now: MonotonicTime) fails PromotionRefused {

@@ -12,7 +12,7 @@ fn report(release: Str, stage: Str = "10%", verdict: Verdict = :failed) -> Repor
 }
 
 test "a verdict that's reported twice queues its actions once" {
-  var ledger = Ledger()
+  var ledger = Ledger(Notify.new())
   plans = [plan(:rollback), plan(:announcement)]
   expect ledger.record(report("api"), plans, start) == :accepted
   expect ledger.record(report("api"), plans, start + 1h) == :duplicate
@@ -20,7 +20,7 @@ test "a verdict that's reported twice queues its actions once" {
 }
 
 test "another release, stage or verdict isn't a duplicate" {
-  var ledger = Ledger()
+  var ledger = Ledger(Notify.new())
   for each in [report("api"), report("web"), report("api", "50%"), report("api", verdict: :pass)] {
     expect ledger.record(each, [plan(:announcement)], start) == :accepted
   }
@@ -38,7 +38,7 @@ fn Ledger.attempt(edit self, now: MonotonicTime, outcome: Outcome) -> Kind {
 }
 
 test "actions that are due together start in the order they were queued" {
-  var ledger = Ledger()
+  var ledger = Ledger(Notify.new())
   kinds: List<Kind> = [:pause, :announcement, :rollback, :announcement, :pause]
   _ = ledger.record(report("api"), kinds.map(kind => plan(kind)), start)
   expect kinds.map(_ => ledger.attempt(start, :success)) == kinds
@@ -46,7 +46,7 @@ test "actions that are due together start in the order they were queued" {
 }
 
 test "a retry starts when it's due, and not after its limit" {
-  var ledger = Ledger()
+  var ledger = Ledger(Notify.new())
   _ = ledger.record(report("api"), [plan(:rollback, max_attempts: 2)], start)
   _ = ledger.attempt(start, :failure("busy"))
   expect ledger.next_due() == start + 1s and ledger.start_next(start + 1s - 1us) is none
@@ -57,7 +57,7 @@ test "a retry starts when it's due, and not after its limit" {
 }
 
 test "a second outcome for an attempt is ignored, even while the next one runs" {
-  var ledger = Ledger()
+  var ledger = Ledger(Notify.new())
   _ = ledger.record(report("api"), [plan(:rollback)], start)
   id = ledger.start_next(start)?.id else panic("an attempt is due")
   ledger.finish(id, 1, :failure("busy"), start)
@@ -70,7 +70,7 @@ test "a second outcome for an attempt is ignored, even while the next one runs" 
 }
 
 test "a release is refused until each of its rollbacks has succeeded" {
-  var ledger = Ledger()
+  var ledger = Ledger(Notify.new())
   _ = ledger.record(report("api", "10%"), [plan(:rollback)], start)
   _ = ledger.record(report("api", "50%"), [plan(:rollback)], start)
   _ = ledger.attempt(start, :failure("busy"))
@@ -91,7 +91,7 @@ test "a release is refused until each of its rollbacks has succeeded" {
 }
 
 test "an abandoned rollback refuses its own release for good, even after a pass" {
-  var ledger = Ledger()
+  var ledger = Ledger(Notify.new())
   _ = ledger.record(report("api"), [plan(:rollback, max_attempts: 1)], start)
   _ = ledger.attempt(start, :failure("down"))
   _ = ledger.record(report("api", verdict: :pass), [], start)
@@ -100,7 +100,7 @@ test "an abandoned rollback refuses its own release for good, even after a pass"
 }
 
 test "pauses and announcements don't hold a release back" {
-  var ledger = Ledger()
+  var ledger = Ledger(Notify.new())
   _ = ledger.record(report("api"), [plan(:pause, max_attempts: 1), plan(:announcement)], start)
   _ = ledger.attempt(start, :failure("down"))
   expect ledger.check_promotion("api", start) succeeds

@@ -24,7 +24,7 @@ pub type PromotionRefused = ledger.PromotionRefused
 // Provide this once, around everything that uses the package: `with Queue = new_queue() { … }`.
 pub locked port Queue = Ledger
 
-pub fn new_queue() -> Ledger { Ledger() }
+pub fn new_queue() -> Ledger uses tasks { Ledger(tasks.Notify.new()) }
 
 // What an action is told each time that it runs. `number` is 1 the first time.
 pub data Attempt { release: Text, stage: Text, verdict: Verdict, name: Text, number: Int }
@@ -121,6 +121,21 @@ pub fn Hooks.run_due(self) uses Queue, Clock, tasks {
     () => if start_next(now) is some(started) { :ok(started) } else { :done },
     started => @run(started),
   )
+}
+
+// Runs each action as it comes due, until this task is canceled or reaches its deadline. Several
+// tasks or cores may call this at once, and each attempt goes to one of them.
+pub fn Hooks.run_until_canceled(self) uses Queue, Clock, tasks {
+  tasks.workers(max_tasks: tasks.unlimited, wait_for_next, started => @run(started))
+}
+
+fn wait_for_next() -> tasks.Next<Started> {
+  if start_next(Clock.monotonic()) is some(started) { return :ok(started) }
+
+  due = Queue.next_due()
+  timeout = if due is some(time) { max(time - Clock.monotonic(), 0s) } else { forever }
+  _ = Queue.on_scheduled().wait_until(timeout, () => Queue.next_due() != due)
+  if tasks.is_canceled() { :done } else { :not_yet }
 }
 
 // A canceled task starts nothing, since that would use up an attempt that couldn't work.

@@ -1,0 +1,107 @@
+// These tests use Stet's simulated time, since a runner that sleeps needs a clock that moves.
+
+import cores
+import error
+import runs
+import sim
+import tasks
+import verdicthooks { Hooks, PromotionRefused, Queue, Receipt, Retry, actions, check_promotion }
+
+locked port Calls = CallLog { add, of }
+
+data Call { release: Text, number: Int, time: MonotonicTime }
+type CallLog { calls: List<Call> = [] }
+
+fn CallLog.add(edit self, call: Call) { @calls.push(call) }
+fn CallLog.of(self, release: Str) -> List<Call> { @calls.filter(call => call.release == release) }
+
+with Queue = verdicthooks.new_queue(), Calls = CallLog {}
+
+// The rollback takes a second, and works at its third attempt.
+fn flaky_rollback(retry: Retry = Retry {}) -> Hooks {
+  var hooks = Hooks()
+  hooks.on(:failed, :rollback, "roll back", retry, attempt => {
+    Calls.add(Call { release: attempt.release, number: attempt.number, time: Clock.monotonic() })
+    _ = tasks.sleep(1s)
+    if attempt.number < 3 { fail error.other("busy") }
+  })
+
+  hooks
+}
+
+fn seconds_of(release: Str, start: MonotonicTime) -> List<Int> {
+  Calls.of(release).map(call => (call.time - start).seconds())
+}
+
+test "a sleeping runner wakes for each retry and each new verdict" {
+  sim.set_max_delay(0ms)
+  start = Clock.monotonic()
+  runs.keeping(() => {
+    hooks = flaky_rollback(Retry { first_delay: 10s })
+    tasks.cancel_when(
+      () => {
+        _ = tasks.sleep(5s)
+        hooks.report("api", "10%", :failed)
+        _ = tasks.sleep(3s)
+        hooks.report("web", "10%", :failed)
+        _ = tasks.sleep(1h)
+      },
+      () => hooks.run_until_canceled(),
+    )
+  })
+
+  expect seconds_of("api", start) == [5, 16, 37] and seconds_of("web", start) == [8, 19, 40]
+}
+
+test "an announcement that hangs doesn't hold up a rollback" {
+  runs.keeping(() => {
+    var hooks = flaky_rollback()
+    hooks.on(:degraded, :announcement, "hang", _ => { _ = tasks.sleep(forever) })
+    hooks.report("api", "10%", :degraded)
+    hooks.report("api", "10%", :failed)
+    tasks.cancel_when(
+      () => {
+        _ = tasks.sleep(1m)
+        expect actions().map(action => action.state) == [:running, :done]
+        expect check_promotion("api") succeeds
+      },
+      () => hooks.run_until_canceled(),
+    )
+  })
+}
+
+test "cores that report and run at once make each attempt once" {
+  simulate(only: [], () => {
+    receipts = cores.map([0, 1, 2], _ => runs.keeping(() => {
+      hooks = flaky_rollback()
+      receipt = hooks.report("api", "10%", :failed)
+      tasks.limit_waits(1h, () => hooks.run_until_canceled())
+      receipt
+    }))
+
+    expect receipts.count(receipt => receipt is :accepted) == 1
+  })
+
+  expect Calls.of("api").map(call => call.number) == [1, 2, 3]
+  expect check_promotion("api") succeeds
+}
+
+test "no promotion gets through while tasks are still rolling back" {
+  simulate(only: [], () => runs.keeping(() => {
+    hooks = flaky_rollback()
+    hooks.report("api", "10%", :failed)
+    tasks.cancel_when(
+      () => {
+        while tasks.sleep(500ms) is :woke {
+          hooks.report("api", "10%", :failed)
+          check_promotion("api") catch PromotionRefused(_) { continue }
+          expect Calls.of("api") is [_, _, third] and Clock.monotonic() - third.time >= 1s
+          break
+        }
+      },
+      () => tasks.each_index(2, _ => hooks.run_until_canceled()),
+    )
+  }))
+
+  expect actions().size == 1
+}
