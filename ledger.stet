@@ -19,8 +19,7 @@ PromotionRefused is Shown {
   }
 }
 
-// A release is just a name that actions are linked to.
-type Release {}
+type Release { name: Text }
 
 // The next attempt of a waiting action.
 type Appointment { due: MonotonicTime, id: Id<Action> }
@@ -38,14 +37,44 @@ internal port type Ledger {
 }
   claim @links.joins(@releases.by_id, @actions)
 
+  // Each action is linked to the release that it names, and each release has one name.
+  claim every id: Id<Action> {
+    if @actions.get(id) is some(action) {
+      @links.owner_of(id) is some(owner) and @releases.find(action.report.release) == owner
+    }
+  }
+
+  claim every name: Text {
+    if @releases.find(name) is some(id) { @releases.at(id).name == name }
+  }
+
+  // No verdict or action is forgotten, and an action only changes as its own rules allow.
+  claim every method {
+    every report in old @reported { @reported.has(report) }
+  }
+
+  claim every method {
+    every id: Id<Action> {
+      if (old @actions).get(id) is some(earlier) {
+        @actions.get(id) is some(action) and action.follows(earlier)
+      }
+    }
+  }
+
 internal fn Ledger.new(scheduled: Notify) -> Ledger { Ledger { scheduled } }
 
 // Queues an action for each plan, unless this verdict has been reported before.
 internal fn Ledger.record(edit self, report: Report, plans: [Plan], now: MonotonicTime) -> Receipt {
+  claim @reported.has(report) and (result is :duplicate) == (old @reported).has(report)
+  claim if result is :duplicate { identical(self, old self) }
+  claim if result is :accepted {
+    @actions.values == old @actions.values + plans.map(plan => Action(report, plan, now))
+  }
+
   if @reported.has(report) { return :duplicate }
   @reported.add(report)
 
-  release = @releases.find_or_add_by(report.release, _ => Release {})
+  release = @releases.find_or_add_by(report.release, _ => Release { name: report.release })
   for plan in plans {
     id = @actions.add(Action(report, plan, now))
     @links.put(release, id)
@@ -89,6 +118,13 @@ internal fn Ledger.finish(
 }
 
 internal fn Ledger.check_promotion(self, release: Str, now: MonotonicTime) fails PromotionRefused {
+  claim fails == any id: Id<Action> {
+    @actions.get(id) is some(action)
+      and action.report.release == release
+      and action.plan.kind is :rollback
+      and action.progress is not :done
+  }
+
   blocking = @ids_of(release).filter(id => @actions.at(id).blocks_promotion())
   if blocking.is_empty() { return }
 
@@ -97,6 +133,9 @@ internal fn Ledger.check_promotion(self, release: Str, now: MonotonicTime) fails
 }
 
 internal fn Ledger.statuses(self, now: MonotonicTime) -> List<Status> {
+  claim result.size == @actions.size()
+  claim every index, action in @actions.values { result[index] == status_of(action, now) }
+
   @actions.values.map(action => status_of(action, now))
 }
 
