@@ -48,6 +48,19 @@ internal port type Ledger {
     if @releases.find(name) is some(id) { @releases.at(id).name == name }
   }
 
+  // The schedule has exactly one appointment for each waiting action, and the earliest is on top.
+  claim every appointment in @schedule.items() {
+    @actions.get(appointment.id) is some(action) and action.progress == :waiting(appointment.due)
+  }
+
+  claim every id: Id<Action> {
+    if @actions.get(id) is some(action) and action.progress is :waiting(due) {
+      @schedule.items().count(each => each == Appointment { due, id }) == 1
+    }
+  }
+
+  claim is_heap(@schedule.items(), is_earlier)
+
   // No verdict or action is forgotten, and an action only changes as its own rules allow.
   claim every method {
     every report in old @reported { @reported.has(report) }
@@ -92,6 +105,23 @@ internal fn Ledger.next_due(self) -> MonotonicTime? { @schedule.peek()?.due }
 
 // Starts the attempt that has been due for longest, if any is due.
 internal fn Ledger.start_next(edit self, now: MonotonicTime) -> Started? {
+  claim (result is none) == every id: Id<Action> {
+    if (old @actions).get(id)?.progress is some(:waiting(due)) { due > now }
+  }
+
+  claim if result is some(started) {
+    (old @actions).get(started.id) is some(earlier)
+      and earlier.progress is :waiting(due)
+      and due <= now
+      and started.action.progress is :running
+      and started.action.attempts == earlier.attempts + 1
+      and @actions.get(started.id) == started.action
+  }
+
+  claim every id: Id<Action> {
+    result?.id == id or @actions.get(id) == (old @actions).get(id)
+  }
+
   if try @next_due() > now { return none }
   id = (try @schedule.pop(is_earlier)).id
   edit action = @actions.at(id)
@@ -108,7 +138,23 @@ internal fn Ledger.finish(
   outcome: Outcome,
   now: MonotonicTime,
 ) {
-  edit action = @actions.get(id) else return
+  claim every other: Id<Action> {
+    other == id or @actions.get(other) == (old @actions).get(other)
+  }
+
+  claim if (old @actions).get(id) is some(earlier) {
+    action = @actions.at(id)
+    if earlier.progress is not :running or earlier.attempts != attempt {
+      action == earlier
+    } else if outcome is :failure(error) {
+      action.last_error == error
+        and (action.progress is :abandoned or action.progress == :waiting(now + action.delay))
+    } else {
+      action.progress is :done
+    }
+  }
+
+  edit action = @actions.get(id) else panic("the attempt was started by this queue")
   if action.progress is not :running or action.attempts != attempt { return }
   action.finish(outcome, now)
   if action.progress is :waiting(due) {
