@@ -6,6 +6,9 @@
 
 pub module
 
+// A panic while the queue is being changed would end the whole program.
+must only panic explicitly
+
 import idmap { Id }
 import tasks
 import ./action { Action, Outcome, Plan, Report }
