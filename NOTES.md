@@ -12,3 +12,15 @@
 4. Each retry waits at least as long as the one before.
 5. No action is lost: each one is attempted when it's due, until it succeeds or runs out of attempts.
 6. An abandoned action stays listed, with its last error.
+
+## Other rules
+- Two reports are the same verdict if their release, stage and verdict all match. Names are compared exactly.
+- A later verdict, even a pass, cancels no action and lifts no refusal.
+- A release that has had no verdict may be promoted. A pause or an announcement never refuses one.
+- An action that's registered after a verdict was reported isn't queued for it, even by a repeat.
+- A verdict's actions need different names, and `announce` names its action after the channel.
+- Actions start in the order they come due, and then in the order they were registered and queued. None waits for another to end.
+- A delay is counted from the end of the failed attempt, on the monotonic clock, and has no jitter.
+- An attempt that panics, times out or is canceled has failed and counts toward the limit, even if the action then returns normally.
+- If the hooks that run the queue lack a queued action's name, that attempt fails.
+- Finished actions stay listed too, so memory grows with the number of verdicts.
