@@ -46,6 +46,9 @@ internal spec fn Action.follows(self, earlier: Action) -> Bool {
 }
 
 internal fn Action.new(take report: Report, take plan: Plan, now: MonotonicTime) -> Action {
+  claim result.report == old report and result.plan == old plan
+  claim result.progress == :waiting(now) and result.attempts == 0
+
   Action { report, plan, progress: :waiting(now) }
 }
 
@@ -56,6 +59,7 @@ internal fn Action.blocks_promotion(self) -> Bool {
 // An attempt is counted as it starts, since one that's interrupted may still have had its effect.
 internal fn Action.start(edit self) {
   require @progress is :waiting(_)
+  claim never panics
   claim @progress is :running and @attempts == old @attempts + 1
 
   @attempts += 1
