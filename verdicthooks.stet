@@ -1,8 +1,8 @@
 // Runs the actions that follow a canary verdict, with retries, and refuses to promote a release
 // until its rollbacks have succeeded.
 //
-// `Hooks` holds the code to run, which Stet keeps out of shared state. `Queue` holds
-// all the state, so that any task can check a promotion or list the actions while others run.
+// `Hooks` holds the code to run, which can't be kept in shared state. `Queue` holds all the state,
+// so that any task can check a promotion or list the actions while others run.
 
 pub module
 
@@ -12,7 +12,7 @@ must only panic explicitly
 import idmap { Id }
 import tasks
 import ./action { Action, Outcome, Plan, Report }
-import ./ledger { Ledger, Started }
+import ./ledger { Ledger }
 import ./retry
 import ./status
 
@@ -121,19 +121,19 @@ pub fn Hooks.run_due(self) uses Queue, Clock, tasks {
   now = Clock.monotonic()
   tasks.workers(
     max_tasks: tasks.unlimited,
-    () => if start_next(now) is some(started) { :ok(started) } else { :done },
-    started => @run(started),
+    () => if start_next(now) is some(running) { :ok(running) } else { :done },
+    running => @run(running),
   )
 }
 
 // Runs each action as it comes due, until this task is canceled or reaches its deadline. Several
 // tasks or cores may call this at once, and each attempt goes to one of them.
 pub fn Hooks.run_until_canceled(self) uses Queue, Clock, tasks {
-  tasks.workers(max_tasks: tasks.unlimited, wait_for_next, started => @run(started))
+  tasks.workers(max_tasks: tasks.unlimited, wait_for_next, running => @run(running))
 }
 
-fn wait_for_next() -> tasks.Next<Started> {
-  if start_next(Clock.monotonic()) is some(started) { return :ok(started) }
+fn wait_for_next() -> tasks.Next<Running> {
+  if start_next(Clock.monotonic()) is some(running) { return :ok(running) }
 
   due = Queue.next_due()
   timeout = if due is some(time) { max(time - Clock.monotonic(), 0s) } else { forever }
@@ -141,22 +141,24 @@ fn wait_for_next() -> tasks.Next<Started> {
   if tasks.is_canceled() { :done } else { :not_yet }
 }
 
-// A canceled task starts nothing, since that would use up an attempt that couldn't work.
-fn start_next(now: MonotonicTime) -> Started? {
-  if tasks.is_canceled() { none } else { Queue.start_next(now) }
-}
-
-// A panic or a limit stops a task at once. Without this, its action would stay running forever.
-unique type Running { id: Id<Action>, attempt: Int }
+// A panic or a limit stops a task at once. Without the cleanup, its action would stay running
+// forever.
+unique type Running { id: Id<Action>, attempt: Int, action: Action }
   cleanup finish(id, attempt, :failure("the attempt panicked or was stopped"))
+
+fn start_next(now: MonotonicTime) -> Running? {
+  // A canceled task starts nothing, since that would use up an attempt that couldn't work.
+  if tasks.is_canceled() { return none }
+  started = try Queue.start_next(now)
+  Running { id: started.id, attempt: started.action.attempts, action: started.action }
+}
 
 fn finish(id: Id<Action>, attempt: Int, outcome: Outcome) {
   Queue.finish(id, attempt, outcome, Clock.monotonic())
 }
 
-fn Hooks.run(self, started: Started) {
-  running = Running { id: started.id, attempt: started.action.attempts }
-  finish(running.id, running.attempt, @attempt(started.action))
+fn Hooks.run(self, running: Running) {
+  finish(running.id, running.attempt, @attempt(running.action))
 }
 
 fn Hooks.attempt(self, action: Action) -> Outcome {
