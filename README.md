@@ -37,7 +37,9 @@ fn main() {
 }
 ```
 
-`runs.keeping` lets the hooks keep your closures. Put the `with` for `Queue`, and for any port that your actions use, outside it. demo/main.stet also runs the actions in the background and provides a channel. Try it with `stet run demo/main.stet`.
+`runs.keeping` lets the hooks keep your closures. Put the `with` for `Queue`, and for any port that your actions use, outside it. In an HTTP server, `http.serve` takes its place: make the hooks where you add the routes, and call `run_until_canceled` from `router.background`.
+
+demo/main.stet also runs the actions in the background and provides a channel. Try it with `stet run demo/main.stet`.
 
 | Call | What it does |
 |-|-|
@@ -85,10 +87,10 @@ These are proved of the queue, which keeps the records and makes each decision:
 - It never starts an action more often than its limit, before it's due, or after it has succeeded or been abandoned.
 - Each retry is due after a delay that's at least as long as the one before.
 - Asked for work, it starts an action whenever one is due.
-- An action is abandoned only once its attempts are used up. It then stays in `actions()`, with its last error.
+- An action is abandoned only once its attempts are used up. It then stays listed, with its last error.
 
 No index, sum or lookup in the package can panic, apart from one explicit check that a finished attempt came from the same queue.
 
-The code around the queue is only tested: choosing a verdict's hooks, calling each once for each attempt, treating a failure, a panic, a timeout or a cancel as a failed attempt, waking on time, and sharing among tasks and cores. So are `actions_of`, announcements, and the wording of statuses and refusals. The tests include a comparison with a plain model of SPEC.md.
+The code around the queue is only tested: the public calls that pass its answers on, choosing a verdict's hooks, calling each once for each attempt, treating a failure, a panic, a timeout or a cancel as a failed attempt, waking on time, and sharing among tasks and cores. So are `actions_of`, announcements, and the wording of statuses and refusals. The tests include a comparison with a plain model of SPEC.md.
 
 A `Retry` is checked when it's made. It panics unless it has at least one attempt, a positive `first_delay` no longer than `max_delay`, and a positive timeout.
