@@ -28,6 +28,8 @@ internal type Action {
 }
   claim 0 <= @attempts <= @plan.retry.max_attempts
   claim if @progress is :waiting(_) { @attempts < @plan.retry.max_attempts }
+  claim if @progress is :waiting(_) { (@attempts == 0) == (@last_error is none) }
+  claim if @progress is not :waiting(_) { @attempts >= 1 }
   claim if @progress is :abandoned {
     @attempts == @plan.retry.max_attempts and @last_error is not none
   }

@@ -2,7 +2,7 @@
 
 import json { Json }
 import time
-import ./action { Action, Kind, Verdict }
+import ./action { Action, Kind, Report, Verdict }
 
 // An action is `queued` until its first attempt, and `retrying` between a failure and the next.
 pub type State = queued | running | retrying | done | abandoned
@@ -33,9 +33,24 @@ Status is Shown {
 }
 
 internal fn status_of(action: Action, now: MonotonicTime) -> Status {
+  claim Report { release: result.release, stage: result.stage, verdict: result.verdict }
+    == action.report
+  claim result.name == action.plan.name and result.kind == action.plan.kind
+  claim result.attempts == action.attempts and result.max_attempts == action.plan.retry.max_attempts
+  claim result.last_error == action.last_error
+
+  claim (result.state is :queued) == (action.attempts == 0)
+  claim (result.state is :running) == (action.progress is :running)
   claim (result.state is :done) == (action.progress is :done)
   claim (result.state is :abandoned) == (action.progress is :abandoned)
-  claim result.last_error == action.last_error
+  claim if action.progress is :waiting(due) {
+    result.next_attempt_in == if due > now { due - now } else { 0s }
+  } else {
+    result.next_attempt_in is none
+  }
+
+  // A dashboard never shows a retry or a lost cause without saying why.
+  claim if result.state is :retrying | :abandoned { result.last_error is not none }
 
   Status {
     release: action.report.release,

@@ -1,5 +1,5 @@
 import json
-import ./action { Plan, Report }
+import ./action { Plan }
 import ./retry { Retry }
 
 const start = MonotonicTime.distant_past()
@@ -30,4 +30,36 @@ test "a status can be sent as JSON" {
   expect json.encode(status_of(action, start))
     == `{"release":"api-2.4","stage":"10%","verdict":"degraded","name":"hold","kind":"pause",`
       + `"state":"retrying","attempts":1,"max_attempts":5,"next_attempt_in":5,"last_error":"busy"}`
+}
+
+test "a status shows the verdict and the kind that its action has" {
+  verdict = each(Verdict.all)
+  kind = each(Kind.all)
+  report = Report { release: "API-2.4", stage: "EU", verdict }
+  action = Action(report, Plan { name: "Notify", kind, retry: Retry { max_attempts: 7 } }, start)
+  expect status_of(action, start) == Status {
+    release: "API-2.4",
+    stage: "EU",
+    verdict,
+    name: "Notify",
+    kind,
+    state: :queued,
+    attempts: 0,
+    max_attempts: 7,
+    next_attempt_in: 0s,
+    last_error: none,
+  }
+}
+
+test "the last error is still shown during a retry, and after it has worked" {
+  var action = queued_pause()
+  action.start()
+  action.finish(:failure("busy"), start)
+  action.start()
+  expect "{status_of(action, start)}"
+    == `api-2.4 at 10% (degraded): pause "hold" is running, attempts: 2 of 5, last error: busy`
+
+  action.finish(:success, start)
+  expect "{status_of(action, start)}"
+    == `api-2.4 at 10% (degraded): pause "hold" is done, attempts: 2 of 5, last error: busy`
 }
