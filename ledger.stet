@@ -37,6 +37,9 @@ internal port type Ledger {
 }
   claim @links.joins(@releases.by_id, @actions)
 
+  // No action is queued without its verdict being remembered, so a repeat can't queue it again.
+  claim every action in @actions.values { @reported.has(action.report) }
+
   // Each action is linked to the release that it names, and each release has one name.
   claim every id: Id<Action> {
     if @actions.get(id) is some(action) {
@@ -74,11 +77,24 @@ internal port type Ledger {
     }
   }
 
-internal fn Ledger.new(scheduled: Notify) -> Ledger { Ledger { scheduled } }
+  // Only `record` may remember a verdict, since one that's remembered is never queued afterward.
+  claim every method except [record] {
+    identical(@reported, old @reported) and @actions.size() == old @actions.size()
+  }
+
+internal fn Ledger.new(scheduled: Notify) -> Ledger {
+  claim result.reported.is_empty() and result.actions.size() == 0
+
+  Ledger { scheduled }
+}
 
 // Queues an action for each plan, unless this verdict has been reported before.
 internal fn Ledger.record(edit self, report: Report, plans: [Plan], now: MonotonicTime) -> Receipt {
   claim @reported.has(report) and (result is :duplicate) == (old @reported).has(report)
+  claim every other: Report {
+    other == report or @reported.has(other) == (old @reported).has(other)
+  }
+
   claim if result is :duplicate { identical(self, old self) }
   claim if result is :accepted {
     @actions.values == old @actions.values + plans.map(plan => Action(report, plan, now))

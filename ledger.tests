@@ -105,3 +105,16 @@ test "pauses and announcements don't hold a release back" {
   _ = ledger.attempt(start, :failure("down"))
   expect ledger.check_promotion("api", start) succeeds
 }
+
+test "a verdict with no actions leaves the other verdicts to be queued" {
+  var ledger = Ledger(Notify.new())
+  first = each(Verdict.all)
+  _ = ledger.record(report("api", verdict: first), [], start)
+  for verdict in Verdict.all {
+    expect ledger.record(report("api", "10%", verdict), [plan(:rollback)], start)
+      == if verdict == first { :duplicate } else { :accepted }
+  }
+
+  expect ledger.statuses(start).map(status => status.verdict)
+    == Verdict.all.filter(verdict => verdict != first)
+}
