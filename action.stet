@@ -37,19 +37,23 @@ internal type Action {
   claim @delay <= @plan.retry.max_delay
   claim every method { @follows(old self) }
 
-// Says how an action may change: it keeps its purpose, nothing is counted back, and an end is
-// final.
+// Says how an action may change: it keeps its purpose, each start is counted, nothing is counted
+// back, only an attempt can end it, and an end is final.
 internal spec fn Action.follows(self, earlier: Action) -> Bool {
   @report == earlier.report
     and @plan == earlier.plan
-    and @attempts >= earlier.attempts
     and @delay >= earlier.delay
-    and if earlier.progress is :done | :abandoned { identical(self, earlier) }
+    and match earlier.progress {
+      :waiting(_) =>
+        identical(self, earlier) or (@progress is :running and @attempts == earlier.attempts + 1)
+      :running => @attempts == earlier.attempts
+      :done | :abandoned => identical(self, earlier)
+    }
 }
 
 internal fn Action.new(take report: Report, take plan: Plan, now: MonotonicTime) -> Action {
   claim result.report == old report and result.plan == old plan
-  claim result.progress == :waiting(now) and result.attempts == 0
+  claim result.progress == :waiting(now) and result.attempts == 0 and result.delay == 0s
 
   Action { report, plan, progress: :waiting(now) }
 }
@@ -63,6 +67,7 @@ internal fn Action.start(edit self) {
   require @progress is :waiting(_)
   claim never panics
   claim @progress is :running and @attempts == old @attempts + 1
+  claim @delay == old @delay and @last_error == old @last_error
 
   @attempts += 1
   @progress = :running
@@ -72,10 +77,13 @@ internal fn Action.finish(edit self, take outcome: Outcome, now: MonotonicTime) 
   require @progress is :running
   claim @attempts == old @attempts
   claim (@progress is :done) == (old outcome is :success)
-  claim if old outcome is :failure(error) { @last_error == error }
+  claim @last_error == if old outcome is :failure(error) { some(error) } else { old @last_error }
   claim if old outcome is :failure(_) and @attempts < @plan.retry.max_attempts {
-    @progress == :waiting(now + @delay) and @delay >= @plan.retry.first_delay
+    @progress == :waiting(now + @delay) and @delay == @plan.retry.next_delay(old @delay)
   }
+
+  // A service that's failing is never called again without a pause.
+  claim if @progress is :waiting(_) { @delay >= @plan.retry.first_delay }
 
   :failure(error) = outcome else {
     @progress = :done

@@ -117,7 +117,18 @@ internal fn Ledger.record(edit self, report: Report, plans: [Plan], now: Monoton
 // This is woken whenever an attempt is scheduled.
 internal fn Ledger.on_scheduled(self) -> Notify { @scheduled }
 
-internal fn Ledger.next_due(self) -> MonotonicTime? { @schedule.peek()?.due }
+// A runner sleeps until this time, so no attempt may be due before it.
+internal fn Ledger.next_due(self) -> MonotonicTime? {
+  claim every id: Id<Action> {
+    if @actions.get(id)?.progress is some(:waiting(due)) { result is some(time) and time <= due }
+  }
+
+  claim if result is some(time) {
+    any id: Id<Action> { @actions.get(id)?.progress == :waiting(time) }
+  }
+
+  @schedule.peek()?.due
+}
 
 // Starts the attempt that has been due for longest, if any is due.
 internal fn Ledger.start_next(edit self, now: MonotonicTime) -> Started? {
@@ -132,6 +143,13 @@ internal fn Ledger.start_next(edit self, now: MonotonicTime) -> Started? {
       and started.action.progress is :running
       and started.action.attempts == earlier.attempts + 1
       and @actions.get(started.id) == started.action
+  }
+
+  // No action is passed over for one that came due later.
+  claim if result is some(started) and (old @actions).at(started.id).progress is :waiting(chosen) {
+    every id: Id<Action> {
+      if (old @actions).get(id)?.progress is some(:waiting(due)) { chosen <= due }
+    }
   }
 
   claim every id: Id<Action> {
@@ -164,7 +182,12 @@ internal fn Ledger.finish(
       action == earlier
     } else if outcome is :failure(error) {
       action.last_error == error
-        and (action.progress is :abandoned or action.progress == :waiting(now + action.delay))
+        and if earlier.attempts == earlier.plan.retry.max_attempts {
+          action.progress is :abandoned
+        } else {
+          action.delay == earlier.plan.retry.next_delay(earlier.delay)
+            and action.progress == :waiting(now + action.delay)
+        }
     } else {
       action.progress is :done
     }

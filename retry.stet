@@ -13,6 +13,8 @@ pub data Retry {
 internal fn Retry.next_delay(self, previous: Duration) -> Duration {
   claim @first_delay <= result <= @max_delay
   claim if previous < @max_delay { result > previous } else { result == @max_delay }
+  claim if previous == 0s { result == @first_delay }
+  claim if previous >= @first_delay { result == min(previous + previous, @max_delay) }
 
   (previous * 2).clamp(@first_delay, @max_delay)
 }
