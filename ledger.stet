@@ -210,6 +210,33 @@ internal fn Ledger.check_promotion(self, release: Str, now: MonotonicTime) fails
       and action.progress is not :done
   }
 
+  // A refusal gives every rollback that holds the release back, and nothing else.
+  claim if fails refusal {
+    refusal.release == release and every status in refusal.rollbacks {
+      status.release == release and status.kind is :rollback and status.state is not :done
+    }
+  }
+
+  claim if fails refusal {
+    every id: Id<Action> {
+      if @actions.get(id) is some(action)
+          and action.report.release == release
+          and action.plan.kind is :rollback
+          and action.progress is not :done {
+        refusal.rollbacks.has(status_of(action, now))
+      }
+    }
+  }
+
+  // The queue and the dashboard agree: a release is never let through while the list shows a
+  // rollback of it that isn't done.
+  claim if succeeds {
+    every status in @statuses(now) {
+      if status.release == release and status.kind is :rollback { status.state is :done }
+    }
+  }
+
+  prove every index, action in @actions.values { @actions.get(@actions.id_at(index)) == action }
   blocking = @ids_of(release).filter(id => @actions.at(id).blocks_promotion())
   if blocking.is_empty() { return }
 
@@ -225,6 +252,16 @@ internal fn Ledger.statuses(self, now: MonotonicTime) -> List<Status> {
 }
 
 internal fn Ledger.statuses_of(self, release: Str, now: MonotonicTime) -> List<Status> {
+  claim every status in result {
+    status.release == release and any action in @actions.values { status == status_of(action, now) }
+  }
+
+  claim every id: Id<Action> {
+    if @actions.get(id) is some(action) and action.report.release == release {
+      result.has(status_of(action, now))
+    }
+  }
+
   @ids_of(release).map(id => status_of(@actions.at(id), now))
 }
 

@@ -118,3 +118,16 @@ test "a verdict with no actions leaves the other verdicts to be queued" {
   expect ledger.statuses(start).map(status => status.verdict)
     == Verdict.all.filter(verdict => verdict != first)
 }
+
+test "a refusal says why each of its rollbacks holds the release back" {
+  var ledger = Ledger(Notify.new())
+  _ = ledger.record(report("api", "10%"), [plan(:rollback), plan(:pause)], start)
+  _ = ledger.record(report("api", "50%", :degraded), [plan(:rollback)], start)
+  _ = ledger.attempt(start, :failure("busy"))
+
+  var message = ""
+  ledger.check_promotion("api", start) catch refusal { message = "{refusal}" }
+  expect message
+    == `api can't be promoted: api at 10% (failed): rollback "rollback" is retrying in 1s, `
+      + `attempts: 1 of 2, last error: busy; api at 50% (degraded): rollback "rollback" is queued`
+}
