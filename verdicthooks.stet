@@ -51,8 +51,23 @@ NotPosted is Shown {
 
 // The actions that are registered for each verdict. Make one inside `runs.keeping`.
 pub type Hooks { hooks: List<Hook> = [] }
+  // A queued action finds its hook by its verdict and name, so no two hooks may share both.
+  claim every second in 0..@hooks.size {
+    every first in 0..second {
+      not @hooks[first].is_for(@hooks[second].verdict, @hooks[second].plan.name)
+    }
+  }
 
 type Hook { verdict: Verdict, plan: Plan, run: later fn(Attempt) -> Outcome }
+
+spec fn Hook.is_for(self, verdict: Verdict, name: Str) -> Bool {
+  @verdict == verdict and @plan.name == name
+}
+
+// Lists what's registered, apart from the code to run.
+spec fn Hooks.registered(self) -> [(Verdict, Plan)] {
+  @hooks.map(hook => (hook.verdict, hook.plan))
+}
 
 pub data NameTaken { verdict: Verdict, name: Text }
 
@@ -62,7 +77,11 @@ NameTaken is Shown {
   }
 }
 
-pub fn Hooks.new() -> Hooks { Hooks {} }
+pub fn Hooks.new() -> Hooks {
+  claim result.registered().size == 0
+
+  Hooks {}
+}
 
 // Registers `run` for every `verdict` that's reported from now on. An attempt succeeds if `run`
 // returns. If it fails, the failure's text is kept as the action's last error.
@@ -75,6 +94,11 @@ pub fn Hooks.on<E: Shown>(
   run: concurrent fn(Attempt) fails E,
 ) fails NameTaken {
   from run
+  claim fails == (old @hooks).any(hook => hook.is_for(verdict, name))
+  claim if fails { @registered() == (old self).registered() }
+  claim if succeeds {
+    @registered() == (old self).registered() + [(verdict, Plan { name, kind, retry })]
+  }
 
   if @find(verdict, name) is not none { fail NameTaken { verdict, name } }
   @hooks.push(Hook {
@@ -91,6 +115,13 @@ pub fn Hooks.on<E: Shown>(
 // For your own wording, use `on`.
 pub fn Hooks.announce(edit self, verdict: Verdict, channel: Str, retry: Retry = Retry {})
     fails NameTaken uses Channel {
+  claim fails == (old @hooks).any(hook => hook.is_for(verdict, channel))
+  claim if fails { @registered() == (old self).registered() }
+  claim if succeeds {
+    @registered()
+      == (old self).registered() + [(verdict, Plan { name: channel, kind: :announcement, retry })]
+  }
+
   @on(verdict, :announcement, channel, retry, attempt => post_verdict(channel, attempt))
 }
 
@@ -104,6 +135,9 @@ fn post_verdict(channel: Str, attempt: Attempt) fails NotPosted {
 }
 
 fn Hooks.find(self, verdict: Verdict, name: Str) -> read Hook? {
+  claim (result is none) == not @hooks.any(hook => hook.is_for(verdict, name))
+  claim if result is some(hook) { hook.is_for(verdict, name) }
+
   @hooks.first_where(hook => hook.verdict == verdict and hook.plan.name == name)
 }
 
@@ -111,6 +145,13 @@ fn Hooks.find(self, verdict: Verdict, name: Str) -> read Hook? {
 // the same verdict, it does nothing.
 pub fn Hooks.report(self, release: Str, stage: Str, verdict: Verdict) -> ignorable Receipt
     uses Queue, Clock {
+  claim Queue.record.calls.size == 1 and Queue.record returned result
+  claim before Queue.record(report, plans, now) {
+    report == Report { release, stage, verdict }
+      and plans == @hooks.filter(hook => hook.verdict == verdict).map(hook => hook.plan)
+      and Clock.monotonic returned now
+  }
+
   plans = @hooks.filter_map(hook => if hook.verdict == verdict { hook.plan } else { none })
   Queue.record(Report { release, stage, verdict }, plans, Clock.monotonic())
 }
@@ -182,13 +223,25 @@ fn Hooks.attempt(self, action: Action) -> Outcome {
 // Fails while any of the release's rollbacks is unfinished or has been abandoned. Call it just
 // before each promotion, since a new verdict may change the answer.
 pub fn check_promotion(release: Str) fails PromotionRefused uses Queue, Clock {
+  claim before Queue.check_promotion(asked, _) { asked == release }
+  claim if succeeds { last Queue.check_promotion returned _ }
+  claim if fails refusal { Queue.check_promotion failed refusal }
+
   Queue.check_promotion(release, Clock.monotonic())
 }
 
 // Lists every action, in the order they were queued.
-pub fn actions() -> List<Status> uses Queue, Clock { Queue.statuses(Clock.monotonic()) }
+pub fn actions() -> List<Status> uses Queue, Clock {
+  claim any Queue.statuses(now) returned all { result == all and Clock.monotonic returned now }
+
+  Queue.statuses(Clock.monotonic())
+}
 
 // Lists one release's actions, in the order they were queued.
 pub fn actions_of(release: Str) -> List<Status> uses Queue, Clock {
+  claim any Queue.statuses_of(asked, now) returned all {
+    asked == release and result == all and Clock.monotonic returned now
+  }
+
   Queue.statuses_of(release, Clock.monotonic())
 }

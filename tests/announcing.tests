@@ -1,5 +1,5 @@
 import runs
-import verdicthooks { Attempt, Channel, Hooks, Post, actions }
+import verdicthooks { Attempt, Channel, Hooks, Post, Retry, actions }
 
 with verdicthooks
 
@@ -28,6 +28,26 @@ test "an announcement is posted once the channel is back" {
   ]
 }
 
+test "an announcement keeps to the retry that it was registered with" {
+  runs.keeping(() => {
+    var hooks = Hooks()
+    hooks.announce(:failed, "#releases", Retry { max_attempts: 2, first_delay: 1m })
+    hooks.report("api-2.4", "10%", :failed)
+    Channel.outage = "rate limited"
+    hooks.run_due()
+    expect actions()[0].next_attempt_in == 1m
+
+    for _ in 0..5 {
+      Clock.advance(1h)
+      hooks.run_due()
+    }
+  })
+
+  expect Channel.post.calls.size == 2
+  expect actions()[0].state is :abandoned and actions()[0].last_error == "rate limited"
+  expect verdicthooks.check_promotion("api-2.4") succeeds
+}
+
 test "a post with no answer is tried again with the same key" {
   Channel.post.answer_next(each(:timed_out, :canceled, :malformed))
   runs.keeping(() => {
@@ -47,4 +67,19 @@ test "a post with no answer is tried again with the same key" {
 test "a slash in a name can't give two actions the same key" {
   attempt = Attempt { release: "a/b", stage: "c", verdict: :pass, name: "n", number: 1 }
   expect attempt.key() != Attempt { ..attempt, release: "a", stage: "b/c" }.key()
+}
+
+test "a verdict can't be announced twice in one channel, and the first registration stands" {
+  runs.keeping(() => {
+    var hooks = Hooks()
+    hooks.announce(:pass, "#releases", Retry { max_attempts: 2 })
+    hooks.announce(:failed, "#releases")
+
+    var message = ""
+    hooks.announce(:pass, "#releases") catch taken { message = "{taken}" }
+    expect message == `the verdict pass already has an action named "#releases"`
+    _ = hooks.report("api", "10%", :pass)
+  })
+
+  expect actions().map(action => (action.kind, action.max_attempts)) == [(:announcement, 2)]
 }

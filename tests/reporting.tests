@@ -32,3 +32,32 @@ test "one verdict can't have two actions with the same name" {
     }
   })
 }
+
+test "names that differ at all are different releases and stages" {
+  name = each("API-2.4", " api-2.4", "api-2.4 ", "api-2.4+build", "äpi-2.4", "")
+  runs.keeping(() => {
+    var hooks = Hooks()
+    hooks.on(:failed, :rollback, "roll back", _ => {})
+    expect hooks.report(name, name, :failed) == :accepted
+    expect verdicthooks.check_promotion(name) fails PromotionRefused { .. }
+    expect verdicthooks.check_promotion("api-2.4") succeeds
+    expect verdicthooks.actions_of("api-2.4").is_empty()
+
+    expect hooks.report("api-2.4", name, :failed) == :accepted
+    expect hooks.report(name, "api-2.4", :failed) == :accepted
+  })
+
+  expect verdicthooks.actions_of(name).map(action => action.stage) == [name, "api-2.4"]
+}
+
+test "an action that's registered after a verdict isn't queued for it, even by a repeat" {
+  runs.keeping(() => {
+    var hooks = Hooks()
+    expect hooks.report("api", "10%", :failed) == :accepted
+    hooks.on(:failed, :rollback, "roll back", _ => {})
+    expect hooks.report("api", "10%", :failed) == :duplicate
+    expect hooks.report("api", "50%", :failed) == :accepted
+  })
+
+  expect verdicthooks.actions().map(action => action.stage) == ["50%"]
+}
