@@ -188,6 +188,17 @@ unique type Running { id: Id<Action>, attempt: Int, action: Action }
   cleanup finish(id, attempt, :failure("the attempt panicked or was stopped"))
 
 fn start_next(now: MonotonicTime) -> Running? {
+  claim before Queue.start_next(time) { time == now }
+  claim Queue.start_next.calls.size <= 1
+  claim every Queue.start_next(_) returned answer {
+    if answer is some(started) {
+      result is some(running)
+        and running.id == started.id
+        and running.action == started.action
+        and running.attempt == started.action.attempts
+    }
+  }
+
   // A canceled task starts nothing, since that would use up an attempt that couldn't work.
   if tasks.is_canceled() { return none }
   started = try Queue.start_next(now)
@@ -199,17 +210,34 @@ fn finish(id: Id<Action>, attempt: Int, outcome: Outcome) {
 }
 
 fn Hooks.run(self, running: Running) {
+  claim Hooks.attempt.calls.size <= 1
+  claim before Hooks.attempt(_, action) { action == running.action }
+  claim before Queue.finish(id, attempt, outcome, _) {
+    id == running.id and attempt == running.attempt and Hooks.attempt returned outcome
+  }
+
+  claim Queue.finish called
+
   finish(running.id, running.attempt, @attempt(running.action))
 }
 
 fn Hooks.attempt(self, action: Action) -> Outcome {
+  claim Hook.call.calls.size <= 1
+  claim if result is :success { Hook.call returned :success }
+  claim before Hook.call(_, attempt) {
+    Report { release: attempt.release, stage: attempt.stage, verdict: attempt.verdict }
+        == action.report
+      and attempt.name == action.plan.name
+      and attempt.number == action.attempts
+  }
+
   Report { release, stage, verdict } = action.report
   name = action.plan.name
 
   // Another Hooks may have queued the action.
   hook = @find(verdict, name) else return :failure("these hooks have no action with this name")
   attempt = Attempt { release, stage, verdict, name, number: action.attempts }
-  match tasks.within(action.plan.retry.attempt_timeout, () => hook.run(attempt)) {
+  match tasks.within(action.plan.retry.attempt_timeout, () => hook.call(attempt)) {
     :whole(outcome) => outcome
 
     // An action that ignores an interrupted wait returns with its work half done.
@@ -218,6 +246,13 @@ fn Hooks.attempt(self, action: Action) -> Outcome {
       :failure(if outcome is :failure(error) { "{why}: {error}" } else { why })
     }
   }
+}
+
+fn Hook.call(self, attempt: Attempt) -> Outcome {
+  // Otherwise a rollback could be listed as done because some other action had run.
+  proved require @is_for(attempt.verdict, attempt.name)
+
+  @run(attempt)
 }
 
 // Fails while any of the release's rollbacks is unfinished or has been abandoned. Call it just

@@ -2,7 +2,7 @@ import error
 import runs
 import sim
 import tasks
-import verdicthooks { Hooks, PromotionRefused, Retry, Status, actions, check_promotion }
+import verdicthooks { Hooks, PromotionRefused, Retry, Status, Verdict, actions, check_promotion }
 
 with verdicthooks
 
@@ -128,5 +128,23 @@ test "hooks that lack a queued action fail its attempt" {
   })
 
   expect actions()[0].last_error == "these hooks have no action with this name"
+  expect check_promotion("api") fails PromotionRefused { .. }
+}
+
+test "verdicts whose actions share a name each run their own" {
+  runs.keeping(() => {
+    var hooks = Hooks()
+    hooks.on(:degraded, :pause, "react", _ => {})
+    hooks.on(:failed, :rollback, "react", _ => fail error.other("the rollback ran"))
+    hooks.on(:pass, :announcement, "react", _ => fail error.other("the announcement ran"))
+    for verdict in [Verdict.pass, :degraded, :failed] { hooks.report("api", "10%", verdict) }
+    hooks.run_due()
+  })
+
+  expect actions().map(action => (action.verdict, action.state, action.last_error)) == [
+    (:pass, :retrying, some("the announcement ran")),
+    (:degraded, :done, none),
+    (:failed, :retrying, some("the rollback ran")),
+  ]
   expect check_promotion("api") fails PromotionRefused { .. }
 }
