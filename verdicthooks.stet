@@ -158,8 +158,12 @@ pub fn Hooks.report(self, release: Str, stage: Str, verdict: Verdict) -> ignorab
 
 // Makes one attempt at each action that's due now, and returns when they have all ended. They run
 // side by side, so a slow announcement can't hold up a rollback.
-pub fn Hooks.run_due(self) uses Queue, Clock, tasks {
-  now = Clock.monotonic()
+pub fn Hooks.run_due(self) uses Queue, Clock, tasks { @run_due_at(Clock.monotonic()) }
+
+fn Hooks.run_due_at(self, now: MonotonicTime) {
+  // A retry that comes due during the call is left for the next one.
+  claim before Queue.start_next(time) { time == now }
+
   tasks.workers(
     max_tasks: tasks.unlimited,
     () => if start_next(now) is some(running) { :ok(running) } else { :done },
@@ -170,6 +174,7 @@ pub fn Hooks.run_due(self) uses Queue, Clock, tasks {
 // Runs each action as it comes due, until this task is canceled or reaches its deadline. Several
 // tasks or cores may call this at once, and each attempt goes to one of them.
 pub fn Hooks.run_until_canceled(self) uses Queue, Clock, tasks {
+  // With any limit, enough announcements that hang would keep a rollback from starting.
   tasks.workers(max_tasks: tasks.unlimited, wait_for_next, running => @run(running))
 }
 

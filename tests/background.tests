@@ -70,6 +70,26 @@ test "an announcement that hangs doesn't hold up a rollback" {
   })
 }
 
+// A test's pool stops at 8,192 tasks whatever it's asked for, so test/hanging.stet goes past that.
+test "a rollback starts however many announcements hang" {
+  is_in_background = each(true, false)
+  runs.keeping(() => {
+    var hooks = Hooks()
+    hooks.on(:degraded, :announcement, "hang", _ => { _ = tasks.sleep(forever) })
+    hooks.on(:failed, :rollback, "roll back", _ => {})
+    for stage in 0..1_000 { hooks.report("api", "{stage}", :degraded) }
+    hooks.report("api", "10%", :failed)
+    tasks.cancel_when(
+      () => {
+        _ = tasks.sleep(1h)
+        expect actions().count(action => action.state is :running) == 1_000
+        expect check_promotion("api") succeeds
+      },
+      () => if is_in_background { hooks.run_until_canceled() } else { hooks.run_due() },
+    )
+  })
+}
+
 test "cores that report and run at once make each attempt once" {
   simulate(only: [], () => {
     receipts = cores.map([0, 1, 2], _ => runs.keeping(() => {
@@ -104,4 +124,30 @@ test "no promotion gets through while tasks are still rolling back" {
   }))
 
   expect actions().size == 1
+}
+
+// An hour passes at each reading, as if the machine were very slow.
+shared type HurriedClock { elapsed: Duration = 0s }
+
+HurriedClock is Clock {
+  fn now(self) -> Moment { Moment.epoch() + @elapsed }
+  fn monotonic_micros(self) -> Int { @elapsed.micros() }
+
+  fn monotonic(edit self) -> MonotonicTime {
+    @elapsed += 1h
+    MonotonicTime.distant_past() + @elapsed
+  }
+}
+
+test "run_due leaves a retry that comes due during the call for the next one"
+    with Clock = HurriedClock {} {
+  runs.keeping(() => {
+    var hooks = Hooks()
+    hooks.on(:failed, :rollback, "roll back", _ => fail error.other("busy"))
+    hooks.report("api", "10%", :failed)
+    for calls in 1..=3 {
+      hooks.run_due()
+      expect actions()[0].attempts == calls and actions()[0].next_attempt_in == 0s
+    }
+  })
 }

@@ -121,6 +121,23 @@ test "a runner that's already canceled uses up no attempts" {
   expect actions() is [Status { state: :queued, attempts: 0, .. }]
 }
 
+test "a runner that's canceled partway starts no more attempts" {
+  runs.keeping(() => {
+    var hooks = Hooks()
+    hooks.on(:failed, :rollback, "slow", _ => { _ = tasks.sleep(1h) })
+    hooks.report("api", "10%", :failed)
+    tasks.cancel_when(
+      () => {
+        _ = tasks.sleep(1m)
+        _ = hooks.report("web", "10%", :failed)
+      },
+      () => hooks.run_until_canceled(),
+    )
+  })
+
+  expect actions().map(action => (action.state, action.attempts)) == [(:retrying, 1), (:queued, 0)]
+}
+
 test "hooks that lack a queued action fail its attempt" {
   runs.keeping(() => {
     hooks_with_rollback(Retry {}, first_success: 1).report("api", "10%", :failed)
@@ -146,5 +163,21 @@ test "verdicts whose actions share a name each run their own" {
     (:degraded, :done, none),
     (:failed, :retrying, some("the rollback ran")),
   ]
+  expect check_promotion("api") fails PromotionRefused { .. }
+}
+
+test "an action that panics every time is abandoned at its limit" {
+  sim.allow_panics(2)
+  runs.keeping(() => {
+    var hooks = Hooks()
+    hooks.on(:failed, :rollback, "buggy", Retry { max_attempts: 2 }, _ => panic("a bug"))
+    hooks.report("api", "10%", :failed)
+    for _ in 0..4 {
+      hooks.run_due()
+      Clock.advance(1h)
+    }
+  })
+
+  expect actions() is [Status { state: :abandoned, attempts: 2, .. }]
   expect check_promotion("api") fails PromotionRefused { .. }
 }
