@@ -2,11 +2,20 @@
 
 import error
 import runs
-import verdicthooks { Hooks, Kind, PromotionRefused, Retry, State, Verdict }
+import verdicthooks { Attempt, Hooks, Kind, PromotionRefused, Receipt, Retry, State, Verdict }
 
-// There are few of each, so that steps often name the same one.
-type Release = api | web
-type Stage = canary | half
+// There are few of each, so that steps often name the same one. Some differ only in their case.
+table Release | text: Str {
+  api         | "api"
+  upper_api   | "API"
+  web         | "web"
+}
+
+table Stage    | text: Str {
+  canary       | "canary"
+  upper_canary | "Canary"
+}
+
 type Few = Int where 1 <= it <= 4
 
 data Registration {
@@ -25,6 +34,7 @@ data Job {
   release: Release,
   stage: Stage,
   name: Text,
+  hook: Int,
   registration: Registration,
   due: Int,
   attempts: Int = 0,
@@ -32,22 +42,54 @@ data Job {
   last_error: Text? = none,
 }
 
-type Model { now: Int = 0, seen: List<(Release, Stage, Verdict)> = [], jobs: List<Job> = [] }
+// One run of the hook that was registered at this position.
+data Call { hook: Int, attempt: Attempt }
 
-fn Model.report(edit self, release: Release, stage: Stage, verdict: Verdict, all: [Registration]) {
-  if @seen.has((release, stage, verdict)) { return }
+type Model {
+  now: Int = 0,
+  seen: List<(Release, Stage, Verdict)> = [],
+  jobs: List<Job> = [],
+  calls: List<Call> = [],
+}
+
+// Each verdict numbers its own actions, so different verdicts use the same names.
+fn name_at(all: [Registration], index: Int) -> Text {
+  "Action {all[..index].count(earlier => earlier.verdict == all[index].verdict)}"
+}
+
+fn Model.report(
+  edit self,
+  release: Release,
+  stage: Stage,
+  verdict: Verdict,
+  all: [Registration],
+) -> Receipt {
+  if @seen.has((release, stage, verdict)) { return :duplicate }
   @seen.push((release, stage, verdict))
-  for index, registration in all {
+  for hook, registration in all {
     if registration.verdict != verdict { continue }
-    @jobs.push(Job { release, stage, name: "{index}", registration, due: @now })
+    @jobs.push(Job { release, stage, name: name_at(all, hook), hook, registration, due: @now })
   }
+
+  :accepted
 }
 
 fn Model.run(edit self) {
-  for edit job in @jobs {
+  for index in List.filled_by(@jobs.size, index => index).sorted_by(index => @jobs[index].due) {
+    edit job = @jobs[index]
     if job.state is :done | :abandoned or job.due > @now { continue }
     rules = copy job.registration
     job.attempts += 1
+    attempt = Attempt {
+      release: job.release.text,
+      stage: job.stage.text,
+      verdict: rules.verdict,
+      name: job.name,
+      number: job.attempts,
+    }
+
+    @calls.push(Call { hook: job.hook, attempt })
+
     if job.attempts >= rules.first_success {
       job.state = :done
       continue
@@ -61,7 +103,7 @@ fn Model.run(edit self) {
 }
 
 port Effects {
-  happened(key: Str)
+  happened(call: Call)
 }
 
 fn hooks_for(registrations: [Registration]) -> Hooks {
@@ -70,8 +112,8 @@ fn hooks_for(registrations: [Registration]) -> Hooks {
     first_delay = 1s * rules.first_delay_seconds
     max_delay = first_delay * rules.max_delay_factor
     retry = Retry { max_attempts: rules.max_attempts, first_delay, max_delay }
-    hooks.on(rules.verdict, rules.kind, "{index}", retry, attempt => {
-      Effects.happened("{attempt.release} {attempt.stage} {attempt.name}")
+    hooks.on(rules.verdict, rules.kind, name_at(registrations, index), retry, attempt => {
+      Effects.happened(Call { hook: index, attempt })
       if attempt.number < rules.first_success { fail error.other("failure {attempt.number}") }
     })
   }
@@ -84,33 +126,39 @@ fn expect_agreement(model: Model) {
   expect actions.size == model.jobs.size
   for index, job in model.jobs {
     action = actions[index]
-    expect action.release == job.release.name and action.stage == job.stage.name
+    expect action.release == job.release.text and action.stage == job.stage.text
+    expect action.verdict == job.registration.verdict
     expect action.name == job.name and action.kind == job.registration.kind
     expect action.state == job.state and action.last_error == job.last_error
-    expect action.attempts == job.attempts
+    expect action.attempts == job.attempts and action.max_attempts == job.registration.max_attempts
     expect action.next_attempt_in
       == if job.state is :queued | :retrying {
         some(1s * max(job.due - model.now, 0))
       } else {
         none
       }
-
-    key = "{job.release.name} {job.stage.name} {job.name}"
-    expect Effects.happened.calls.count(call => call.args.key == key) == job.attempts
   }
 
+  expect Effects.happened.calls.map(call => call.args.call) == model.calls
+
   for release in Release.all {
-    expect verdicthooks.actions_of(release.name)
-      == actions.filter(each => each.release == release.name)
+    expect verdicthooks.actions_of(release.text)
+      == actions.filter(each => each.release == release.text)
     is_held = model.jobs.any(
       job => job.release == release
         and job.registration.kind is :rollback
         and job.state is not :done
     )
     if is_held {
-      expect verdicthooks.check_promotion(release.name) fails PromotionRefused { .. }
+      unfinished = actions.filter(
+        each => each.release == release.text and each.kind is :rollback and each.state is not :done
+      )
+      expect verdicthooks.check_promotion(release.text) fails PromotionRefused {
+        rollbacks: listed,
+        ..,
+      } and listed == unfinished
     } else {
-      expect verdicthooks.check_promotion(release.name) succeeds
+      expect verdicthooks.check_promotion(release.text) succeeds
     }
   }
 }
@@ -122,8 +170,8 @@ test "the package agrees with a plain list" (registrations: Registrations, steps
     var model = Model {}
     for step in steps {
       if step is :report(release, stage, verdict) {
-        hooks.report(release.name, stage.name, verdict)
-        model.report(release, stage, verdict, registrations)
+        expect hooks.report(release.text, stage.text, verdict)
+          == model.report(release, stage, verdict, registrations)
       } else {
         seconds = if step is :wait_and_run(time) { time } else { 0 }
         Clock.advance(1s * seconds)
