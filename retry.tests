@@ -1,3 +1,6 @@
+import sim
+import tasks
+
 fn first_delays(retry: Retry, count: Size) -> List<Duration> {
   var delay = 0s
   List.filled_by(count, _ => {
@@ -15,4 +18,21 @@ test "delays double until they reach the longest" {
 test "delays never shrink, even where doubling would overflow" (retry: Retry) {
   delays = first_delays(retry, 100)
   expect delays.is_sorted() and delays.last() == retry.max_delay
+}
+
+test "by default an action gets 5 attempts with no time limit" {
+  expect Retry {}
+    == Retry { max_attempts: 5, first_delay: 1s, max_delay: forever, attempt_timeout: forever }
+}
+
+test "a retry that couldn't work panics when it's made" {
+  sim.allow_panics(1)
+  (max_attempts, first_delay, max_delay, attempt_timeout) =
+    each((0, 1s, 1s, 1s), (1, 0s, 1s, 1s), (1, 2s, 1s, 1s), (1, 1s, 1s, 0s))
+  expect tasks.isolated(() => Retry {
+    max_attempts,
+    first_delay,
+    max_delay,
+    attempt_timeout,
+  }) fails tasks.StopReport { .. }
 }

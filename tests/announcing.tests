@@ -1,5 +1,5 @@
 import runs
-import verdicthooks { Attempt, Channel, Hooks, Post, Retry, actions }
+import verdicthooks { Attempt, Channel, Hooks, Post, Retry, Verdict, actions }
 
 with verdicthooks
 
@@ -67,6 +67,25 @@ test "a post with no answer is tried again with the same key" {
 test "a slash in a name can't give two actions the same key" {
   attempt = Attempt { release: "a/b", stage: "c", verdict: :pass, name: "n", number: 1 }
   expect attempt.key() != Attempt { ..attempt, release: "a", stage: "b/c" }.key()
+}
+
+test "two attempts have the same key exactly when they're at the same action" {
+  first = Attempt { release: "api", stage: "eu", verdict: :pass, name: "undo", number: 1 }
+  expect first.key() == Attempt { ..first, number: 2 }.key()
+
+  names = ["a", "A", "", "/", "a/", "/a", "%2F", "pass/a", "a/pass"]
+  var keys = Set<Text>()
+  for release in names {
+    for stage in names {
+      for name in names {
+        for verdict in Verdict.all {
+          keys.add(Attempt { release, stage, verdict, name, number: 1 }.key())
+        }
+      }
+    }
+  }
+
+  expect keys.size == names.size.pow(3) * Verdict.all.size
 }
 
 test "a verdict can't be announced twice in one channel, and the first registration stands" {
