@@ -158,7 +158,11 @@ pub fn Hooks.report(self, release: Str, stage: Str, verdict: Verdict) -> ignorab
 
 // Makes one attempt at each action that's due now, and returns when they have all ended. They run
 // side by side, so a slow announcement can't hold up a rollback.
-pub fn Hooks.run_due(self) uses Queue, Clock, tasks { @run_due_at(Clock.monotonic()) }
+pub fn Hooks.run_due(self) uses Queue, Clock, tasks {
+  claim before Hooks.run_due_at(_, now) { Clock.monotonic returned now }
+
+  @run_due_at(Clock.monotonic())
+}
 
 fn Hooks.run_due_at(self, now: MonotonicTime) {
   // A retry that comes due during the call is left for the next one.
@@ -179,6 +183,8 @@ pub fn Hooks.run_until_canceled(self) uses Queue, Clock, tasks {
 }
 
 fn wait_for_next() -> tasks.Next<Running> {
+  claim before Queue.start_next(now) { Clock.monotonic returned now }
+
   if start_next(Clock.monotonic()) is some(running) { return :ok(running) }
 
   due = Queue.next_due()
@@ -211,6 +217,8 @@ fn start_next(now: MonotonicTime) -> Running? {
 }
 
 fn finish(id: Id<Action>, attempt: Int, outcome: Outcome) {
+  claim before Queue.finish(_, _, _, now) { Clock.monotonic returned now }
+
   Queue.finish(id, attempt, outcome, Clock.monotonic())
 }
 

@@ -53,6 +53,42 @@ test "a sleeping runner wakes for each retry and each new verdict" {
   expect seconds_of("api", start) == [5, 16, 37] and seconds_of("web", start) == [8, 19, 40]
 }
 
+test "a runner that has been idle for a year still wakes, and a retry can be weeks away" {
+  sim.set_max_delay(0ms)
+  start = Clock.monotonic()
+  runs.keeping(() => {
+    hooks = flaky_rollback(Retry { first_delay: 14 * 24h })
+    tasks.cancel_when(
+      () => {
+        _ = tasks.sleep(365 * 24h)
+        hooks.report("api", "10%", :failed)
+        _ = tasks.sleep(365 * 24h)
+      },
+      () => hooks.run_until_canceled(),
+    )
+  })
+
+  expect Calls.of("api").map(call => (call.time - start) / 24h) == [365, 379, 407]
+}
+
+test "a sleeping runner wakes for a retry that run_due left behind" {
+  sim.set_max_delay(0ms)
+  start = Clock.monotonic()
+  runs.keeping(() => {
+    hooks = flaky_rollback(Retry { first_delay: 10s })
+    hooks.report("api", "10%", :failed)
+    _ = tasks.all(
+      () => hooks.run_due(),
+      () => {
+        _ = tasks.sleep(500ms)
+        tasks.limit_waits(1h, () => hooks.run_until_canceled())
+      },
+    )
+  })
+
+  expect seconds_of("api", start) == [0, 11, 32]
+}
+
 test "an announcement that hangs doesn't hold up a rollback" {
   runs.keeping(() => {
     var hooks = flaky_rollback()

@@ -2,7 +2,9 @@ import error
 import runs
 import sim
 import tasks
-import verdicthooks { Hooks, PromotionRefused, Retry, Status, Verdict, actions, check_promotion }
+import verdicthooks {
+  Hooks, PromotionRefused, Retry, State, Status, Verdict, actions, check_promotion,
+}
 
 with verdicthooks
 
@@ -180,4 +182,53 @@ test "an action that panics every time is abandoned at its limit" {
 
   expect actions() is [Status { state: :abandoned, attempts: 2, .. }]
   expect check_promotion("api") fails PromotionRefused { .. }
+}
+
+test "each of many attempts calls the action once, and only the last one lifts the refusal" {
+  runs.keeping(() => {
+    hooks = hooks_with_rollback(Retry { max_attempts: 200, max_delay: 1m }, first_success: 200)
+    hooks.report("api", "10%", :failed)
+    for _ in 0..200 {
+      expect check_promotion("api") fails PromotionRefused { .. }
+      hooks.run_due()
+      Clock.advance(1m)
+    }
+  })
+
+  expect Traffic.roll_back.calls.map(call => call.args.attempt) == List.filled_by(200, n => n + 1)
+  expect check_promotion("api") succeeds
+}
+
+data Broken { why: Text }
+
+Broken is Shown {
+  fn text(self) -> Text { @why }
+}
+
+test "a failure counts whatever its text is, and all of that is kept" {
+  why = each("", " ", "two\nlines", "größe".repeat(10_000))
+  runs.keeping(() => {
+    var hooks = Hooks()
+    hooks.on(:failed, :rollback, "roll back", Retry { max_attempts: 1 }, _ => fail Broken { why })
+    hooks.report("api", "10%", :failed)
+    hooks.run_due()
+  })
+
+  expect actions()[0].state is :abandoned and actions()[0].last_error == why
+}
+
+test "an attempt may take as long as its timeout allows" {
+  (retry, state) = each(
+    (Retry {}, State.done),
+    (Retry { attempt_timeout: 31 * 24h }, State.done),
+    (Retry { attempt_timeout: 29 * 24h }, State.retrying),
+  )
+  runs.keeping(() => {
+    var hooks = Hooks()
+    hooks.on(:failed, :rollback, "slow", retry, _ => { _ = tasks.sleep(30 * 24h) })
+    hooks.report("api", "10%", :failed)
+    hooks.run_due()
+  })
+
+  expect actions()[0].state == state
 }
