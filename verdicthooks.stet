@@ -126,6 +126,10 @@ pub fn Hooks.announce(edit self, verdict: Verdict, channel: Str, retry: Retry = 
 }
 
 fn post_verdict(channel: Str, attempt: Attempt) fails NotPosted {
+  claim Channel.post.calls.size == 1
+  claim before Channel.post(to, _, key) { to == channel and key == attempt.key() }
+  claim succeeds == Channel.post returned :posted
+
   message = "Canary verdict for {attempt.release} at {attempt.stage}: {attempt.verdict.name}"
   match Channel.post(channel, message, attempt.key()) {
     :posted => {}

@@ -28,6 +28,25 @@ test "an announcement is posted once the channel is back" {
   ]
 }
 
+test "each verdict is posted in its own channels, with its release and stage" {
+  runs.keeping(() => {
+    var hooks = Hooks()
+    hooks.announce(:pass, "#Releases")
+    hooks.announce(:failed, "#Releases")
+    hooks.announce(:failed, "#on-call")
+    hooks.report("API-2.4", "EU", :pass)
+    hooks.report("API-2.4", "50%", :degraded)
+    hooks.report("web-7", "100%", :failed)
+    hooks.run_due()
+  })
+
+  expect Channel.posts.map(post => (post.channel, post.message)) == [
+    ("#Releases", "Canary verdict for API-2.4 at EU: pass"),
+    ("#Releases", "Canary verdict for web-7 at 100%: failed"),
+    ("#on-call", "Canary verdict for web-7 at 100%: failed"),
+  ]
+}
+
 test "an announcement keeps to the retry that it was registered with" {
   runs.keeping(() => {
     var hooks = Hooks()
