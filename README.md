@@ -82,15 +82,41 @@ test "the announcement outlasts an outage" with verdicthooks {
 
 These are proved of the queue, which keeps the records and makes each decision:
 
-- It refuses a promotion exactly when that release has a rollback that hasn't succeeded.
-- A new verdict queues one action for each that it's given, and a repeated one changes nothing.
+- It refuses a promotion exactly when that release has a rollback that hasn't succeeded. The refusal lists each such rollback, and no other action.
+- A new verdict queues one action for each that it's given, and a repeated one changes nothing. A verdict only counts as a repeat if that same one was reported before.
 - It never starts an action more often than its limit, before it's due, or after it has succeeded or been abandoned.
-- Each retry is due after a delay that's at least as long as the one before.
-- Asked for work, it starts an action whenever one is due.
-- An action is abandoned only once its attempts are used up. It then stays listed, with its last error.
+- The first retry is due after `first_delay`. Each later delay is twice the one before, up to `max_delay`, so it's never shorter.
+- Asked for work, it starts an action whenever one is due, and passes none over for one that came due later.
+- An action is done only once an attempt has been recorded as a success, and abandoned only once its attempts are used up. It stays listed, with its last error.
+- Each field of a `Status` is true to its action. The full list has every action in order, and a release's list has all of its actions and no others.
+
+These are proved of the calls around the queue:
+
+- `on` and `announce` register the verdict, kind, name and retry that they're given, and fail exactly when that verdict already has the name.
+- `report` gives the queue the release, stage and verdict unchanged, with just that verdict's actions. It, `check_promotion`, `actions` and `actions_of` return the queue's own answer.
+- An attempt calls at most one hook, which is the one with its verdict and name, and tells it the right release, stage and number. A success is only recorded if that hook reported one.
+- One call of `run_due` only starts what was due at a single reading of the clock.
+- An announcement posts once for each attempt, to its own channel, and succeeds only if the channel says that it posted.
 
 No index, sum or lookup in the package can panic, apart from one explicit check that a finished attempt came from the same queue.
 
-The code around the queue is only tested: the public calls that pass its answers on, choosing a verdict's hooks, calling each once for each attempt, treating a failure, a panic, a timeout or a cancel as a failed attempt, waking on time, and sharing among tasks and cores. So are `actions_of`, announcements, and the wording of statuses and refusals. The tests include a comparison with a plain model of SPEC.md.
+### Where the proofs stop
+
+- Each is about one call. They assume that std keeps its own claims, and that the lock gives one caller at a time the queue. Those about the calls around the queue leave out what your actions and providers do, such as calling the package again.
+- The proofs about `on` cover the closures that this project passes to it. None of them looks inside a closure.
+- Hooks are matched by verdict and name. If two sets of hooks share a queue, nothing checks that they give a name the same meaning.
+- Nothing makes you call `check_promotion`, or keeps a new verdict from arriving just after it has answered.
+
+### What's only tested
+
+- That a hook runs your closure once, and treats a failure, a panic, a timeout or a cancel as a failed attempt.
+- That the runners keep asking for work and wake on time, and that actions which hang hold up no others. That's tried with 10,000 of them.
+- Sharing a queue among tasks and cores.
+- The order of actions that are due together, and the order in a refusal or a release's list, where none is repeated.
+- That `Attempt.key` tells actions apart, the JSON of a `Status`, the wording of messages, and the fakes.
+
+The tests include comparisons with a plain model of SPEC.md, and with a worked-out timeline of every attempt on up to three cores.
+
+### What's checked at run time
 
 A `Retry` is checked when it's made. It panics unless it has at least one attempt, a positive `first_delay` no longer than `max_delay`, and a positive timeout.
