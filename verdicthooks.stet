@@ -122,6 +122,8 @@ pub fn Hooks.announce(edit self, verdict: Verdict, channel: Str, retry: Retry = 
       == (old self).registered() + [(verdict, Plan { name: channel, kind: :announcement, retry })]
   }
 
+  claim before post_verdict(to, _) { to == channel }
+
   @on(verdict, :announcement, channel, retry, attempt => post_verdict(channel, attempt))
 }
 
@@ -163,6 +165,8 @@ pub fn Hooks.report(self, release: Str, stage: Str, verdict: Verdict) -> ignorab
 // Makes one attempt at each action that's due now, and returns when they have all ended. They run
 // side by side, so a slow announcement can't hold up a rollback.
 pub fn Hooks.run_due(self) uses Queue, Clock, tasks {
+  claim Hooks.run_due_at.calls.size == 1
+  claim never uses Queue.start_next except [Hooks.run_due_at]
   claim before Hooks.run_due_at(_, now) { Clock.monotonic returned now }
 
   @run_due_at(Clock.monotonic())
