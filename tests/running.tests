@@ -150,6 +150,24 @@ test "hooks that lack a queued action fail its attempt" {
   expect check_promotion("api") fails PromotionRefused { .. }
 }
 
+test "an announcement can't stand in for a rollback that has the same name" {
+  runs.keeping(() => {
+    hooks = hooks_with_rollback(Retry {}, first_success: 1)
+    hooks.report("api", "10%", :failed)
+
+    var others = Hooks()
+    others.on(:failed, :announcement, "roll back", _ => {})
+    others.run_due()
+    expect check_promotion("api") fails PromotionRefused { .. }
+
+    Clock.advance(1s)
+    hooks.run_due()
+  })
+
+  expect Traffic.roll_back.calls.size == 1
+  expect check_promotion("api") succeeds
+}
+
 test "verdicts whose actions share a name each run their own" {
   runs.keeping(() => {
     var hooks = Hooks()
