@@ -252,6 +252,15 @@ fn Hooks.attempt(self, action: Action) -> Outcome {
       and attempt.number == action.attempts
   }
 
+  // Whichever hooks queued the action, only one that's registered as a rollback can complete a
+  // rollback, and traffic is never rolled back in place of a pause or an announcement.
+  claim if Hook.call called {
+    @hooks.any(
+      hook => hook.is_for(action.report.verdict, action.plan.name)
+        and hook.plan.kind == action.plan.kind
+    )
+  }
+
   Report { release, stage, verdict } = action.report
   name = action.plan.name
 
