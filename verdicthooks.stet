@@ -266,6 +266,10 @@ fn Hooks.attempt(self, action: Action) -> Outcome {
 
   // Another Hooks may have queued the action.
   hook = @find(verdict, name) else return :failure("these hooks have no action with this name")
+  if hook.plan.kind != action.plan.kind {
+    return :failure("these hooks use this name for another kind of action")
+  }
+
   attempt = Attempt { release, stage, verdict, name, number: action.attempts }
   match tasks.within(action.plan.retry.attempt_timeout, () => hook.call(attempt)) {
     :whole(outcome) => outcome

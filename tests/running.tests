@@ -158,6 +158,7 @@ test "an announcement can't stand in for a rollback that has the same name" {
     var others = Hooks()
     others.on(:failed, :announcement, "roll back", _ => {})
     others.run_due()
+    expect actions()[0].last_error == "these hooks use this name for another kind of action"
     expect check_promotion("api") fails PromotionRefused { .. }
 
     Clock.advance(1s)
