@@ -94,7 +94,7 @@ These are proved of the calls around the queue:
 
 - `on` and `announce` register the verdict, kind, name and retry that they're given, and fail exactly when that verdict already has the name.
 - `report` gives the queue the release, stage and verdict unchanged, with just that verdict's actions. It, `check_promotion`, `actions` and `actions_of` return the queue's own answer.
-- An attempt calls at most one hook, which is the one with its verdict, name and kind, and tells it the right release, stage and number. If the attempt runs to its end, it's only recorded as a success if that hook reported one.
+- An attempt calls at most one hook, which is the one with its verdict, name and kind, and tells it the right release, stage and number. It's only recorded as a success if that hook reported one.
 - One call of `run_due` only starts what was due at a single reading of the clock.
 - An announcement only posts to its own channel, and a post fails unless the channel says that it was posted.
 
@@ -103,13 +103,13 @@ No index, sum or lookup in the package can panic, apart from one explicit check 
 ### Where the proofs stop
 
 - Each is about one call. They assume that std keeps its own claims, and that the lock gives one caller at a time the queue. Those about the calls around the queue leave out what your actions and providers do, such as calling the package again.
-- The proofs about `on` cover the closures that this project passes to it. None of them looks inside a closure, or covers the cleanup after a panic.
+- The proofs about `on` cover the closures that this project passes to it. None of them looks inside a closure, or shows that the cleanup after a panic runs.
 - If two sets of hooks share a queue, nothing checks that they register the same actions, or that hooks with the same verdict, name and kind do the same thing.
 - Nothing makes you call `check_promotion`, or keeps a new verdict from arriving just after it has answered.
 
 ### What's only tested
 
-- That a hook runs your closure, or makes its post, once for each attempt, and treats a failure, a panic, a timeout or a cancel as a failed attempt.
+- That a hook runs your closure, or makes its post, once for each attempt, that a success is recorded as one, and that a failure, a panic, a timeout or a cancel is recorded as a failed attempt.
 - That the runners keep asking for work and wake on time, and that actions which hang hold up no others. That's tried with 10,000 of them.
 - Sharing a queue among tasks and cores.
 - The order of actions that are due together, and the order in a refusal or a release's list, where none is repeated.

@@ -123,6 +123,7 @@ pub fn Hooks.announce(edit self, verdict: Verdict, channel: Str, retry: Retry = 
   }
 
   claim before post_verdict(to, _) { to == channel }
+  claim never uses Channel except [post_verdict]
 
   @on(verdict, :announcement, channel, retry, attempt => post_verdict(channel, attempt))
 }
@@ -175,6 +176,7 @@ pub fn Hooks.run_due(self) uses Queue, Clock, tasks {
 fn Hooks.run_due_at(self, now: MonotonicTime) {
   // A retry that comes due during the call is left for the next one.
   claim before Queue.start_next(time) { time == now }
+  claim never uses Queue.finish except [Hooks.run, finish_as_stopped]
 
   tasks.workers(
     max_tasks: tasks.unlimited,
@@ -186,6 +188,8 @@ fn Hooks.run_due_at(self, now: MonotonicTime) {
 // Runs each action as it comes due, until this task is canceled or reaches its deadline. Several
 // tasks or cores may call this at once, and each attempt goes to one of them.
 pub fn Hooks.run_until_canceled(self) uses Queue, Clock, tasks {
+  claim never uses Queue.finish except [Hooks.run, finish_as_stopped]
+
   // With any limit, enough announcements that hang would keep a rollback from starting.
   tasks.workers(max_tasks: tasks.unlimited, wait_for_next, running => @run(running))
 }
@@ -204,7 +208,13 @@ fn wait_for_next() -> tasks.Next<Running> {
 // A panic or a limit stops a task at once. Without the cleanup, its action would stay running
 // forever.
 unique type Running { id: Id<Action>, attempt: Int, action: Action }
-  cleanup finish(id, attempt, :failure("the attempt panicked or was stopped"))
+  cleanup finish_as_stopped(id, attempt)
+
+fn finish_as_stopped(id: Id<Action>, attempt: Int) {
+  claim before Queue.finish(_, _, outcome, _) { outcome is :failure(_) }
+
+  finish(id, attempt, :failure("the attempt panicked or was stopped"))
+}
 
 fn start_next(now: MonotonicTime) -> Running? {
   claim before Queue.start_next(time) { time == now }
