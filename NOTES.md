@@ -21,6 +21,6 @@
 - A verdict's actions need different names, and `announce` names its action after the channel.
 - Actions start in the order they come due, and then in the order they were registered and queued. None waits for another to end.
 - A delay is counted from the end of the failed attempt, on the monotonic clock, and has no jitter.
-- An attempt that panics, times out or is canceled has failed and counts toward the limit, even if the action then returns normally.
+- An attempt has failed if it panics, or if a timeout or a cancel interrupts it, even if the action then returns normally. That counts toward the limit. A panic's message is logged, and isn't kept as the last error.
 - A queued action only runs a hook with its own verdict, name and kind. If the hooks that run the queue have no such hook, that attempt fails.
 - Finished actions stay listed too, so memory grows with the number of verdicts.

@@ -37,7 +37,7 @@ fn main() {
 }
 ```
 
-`runs.keeping` lets the hooks keep your closures. Put the `with` for `Queue`, and for any port that your actions use, outside it. In an HTTP server, `http.serve` takes its place: make the hooks where you add the routes, and call `run_until_canceled` from `router.background`.
+`runs.keeping` lets the hooks keep your closures. Put the `with` for `Queue`, and for any port that your actions use, outside it. In an HTTP server, `http.serve` takes its place: make the hooks where you add the routes, and call `run_until_canceled` from `router.background`. If the server uses `cores.each`, **put the `with` for `Queue` outside that too**. Otherwise each core has its own queue, and one may promote a release that another refuses.
 
 demo/main.stet also runs the actions in the background and provides a channel. Try it with `stet run demo/main.stet`.
 
@@ -52,6 +52,10 @@ demo/main.stet also runs the actions in the background and provides a channel. T
 | `actions()`, `actions_of(release)` | List each action's state, attempts, time to its next attempt and last error. A `Status` can be printed or encoded as JSON. |
 
 By default an action gets 5 attempts with no time limit, and its delay starts at 1 s and doubles. An attempt that timed out may still have worked, so make your actions safe to repeat, or send `attempt.key()` as an idempotency key. Tasks and cores can share one `Queue`, if each core registers the same hooks.
+
+- If you call `run_due` in a loop, give every action an `attempt_timeout`. One that hangs keeps the call from returning, so no retry or new rollback starts. `run_until_canceled` doesn't have this problem.
+- A timeout only interrupts waits. An action that computes without waiting runs to its end, and holds up the others on its core.
+- Canceling a runner fails the attempts that it's making, and they count toward their limits. So don't run one under a short deadline.
 
 ## Testing your hooks
 
@@ -110,7 +114,7 @@ No index, sum or lookup in the package can panic, apart from one explicit check 
 ### What's only tested
 
 - That a hook runs your closure, or makes its post, once for each attempt, that a success is recorded as one, and that a failure, a panic, a timeout or a cancel is recorded as a failed attempt.
-- That the runners keep asking for work and wake on time, and that actions which hang hold up no others. That's tried with 10,000 of them.
+- That the runners keep asking for work and wake on time, and that a runner starts an action while others hang in a wait. That's tried with 10,000 of them.
 - Sharing a queue among tasks and cores.
 - The order of actions that are due together, and the order in a refusal or a release's list, where none is repeated.
 - That `Attempt.key` tells actions apart, the JSON of a `Status`, the wording of messages, and the fakes.

@@ -164,7 +164,8 @@ pub fn Hooks.report(self, release: Str, stage: Str, verdict: Verdict) -> ignorab
 }
 
 // Makes one attempt at each action that's due now, and returns when they have all ended. They run
-// side by side, so a slow announcement can't hold up a rollback.
+// side by side, but one that hangs keeps this from returning, and so holds up the retries that your
+// next call would make. Give each an `attempt_timeout`, or use `run_until_canceled`.
 pub fn Hooks.run_due(self) uses Queue, Clock, tasks {
   claim Hooks.run_due_at.calls.size == 1
   claim never uses Queue.start_next except [Hooks.run_due_at]

@@ -106,6 +106,25 @@ test "an announcement that hangs doesn't hold up a rollback" {
   })
 }
 
+test "a timeout keeps a hanging announcement from stalling a loop that calls run_due" {
+  sim.set_max_delay(0ms)
+  start = Clock.monotonic()
+  runs.keeping(() => {
+    var hooks = flaky_rollback()
+    retry = Retry { max_attempts: 1, attempt_timeout: 1m }
+    hooks.on(:failed, :announcement, "hang", retry, _ => { _ = tasks.sleep(forever) })
+    hooks.report("api", "10%", :failed)
+    for _ in 0..3 {
+      hooks.run_due()
+      _ = tasks.sleep(10s)
+    }
+  })
+
+  // The first retry was due at 2 s, but the first call lasted until the announcement timed out.
+  expect seconds_of("api", start) == [0, 70, 81]
+  expect check_promotion("api") succeeds
+}
+
 // A test's pool stops at 8,192 tasks whatever it's asked for, so test/hanging.stet goes past that.
 test "a rollback starts however many announcements hang" {
   is_in_background = each(true, false)
