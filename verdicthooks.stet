@@ -150,8 +150,13 @@ fn Hooks.find(self, verdict: Verdict, name: Str) -> read Hook? {
 
 // Queues the verdict's actions, without running them. If this stage of this release has already had
 // the same verdict, it does nothing.
-pub fn Hooks.report(self, release: Str, stage: Str, verdict: Verdict) -> ignorable Receipt
-    uses Queue, Clock {
+pub fn Hooks.report(
+  self,
+  release: Str,
+  stage: Str,
+  verdict: Verdict,
+  _analysis_id: Str? = none,
+) -> ignorable Receipt uses Queue, Clock {
   claim Queue.record.calls.size == 1 and Queue.record returned result
   claim before Queue.record(report, plans, now) {
     report == Report { release, stage, verdict }
