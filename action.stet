@@ -7,8 +7,16 @@ pub type Verdict = pass | degraded | failed
 // Only a rollback holds back a promotion.
 pub type Kind = rollback | pause | announcement
 
-// A verdict on one stage of a release. Two reports that agree on all three are the same verdict.
-internal data Report { release: Text, stage: Text, verdict: Verdict }
+// Tells one analysis of a stage from the next. An empty id is kept as none.
+pub type AnalysisId = Text where not it.is_empty()
+
+// A verdict on one stage of a release. Two reports that agree on all four are the same verdict.
+internal data Report {
+  release: Text,
+  stage: Text,
+  verdict: Verdict,
+  analysis_id: AnalysisId? = none,
+}
 
 // What was registered for a verdict, apart from the code to run.
 internal data Plan { name: Text, kind: Kind, retry: Retry }

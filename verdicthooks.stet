@@ -155,11 +155,14 @@ pub fn Hooks.report(
   release: Str,
   stage: Str,
   verdict: Verdict,
-  _analysis_id: Str? = none,
+  analysis_id: Str? = none,
 ) -> ignorable Receipt uses Queue, Clock {
   claim Queue.record.calls.size == 1 and Queue.record returned result
   claim before Queue.record(report, plans, now) {
-    report == Report { release, stage, verdict }
+    report.release == release
+      and report.stage == stage
+      and report.verdict == verdict
+      and (report.analysis_id else "") == (analysis_id else "")
       and plans == @hooks.filter(hook => hook.verdict == verdict).map(hook => hook.plan)
       and Clock.monotonic returned now
   }
@@ -277,7 +280,7 @@ fn Hooks.attempt(self, action: Action) -> Outcome {
     )
   }
 
-  Report { release, stage, verdict } = action.report
+  Report { release, stage, verdict, analysis_id: _ } = action.report
   name = action.plan.name
 
   // Another Hooks may have queued the action.

@@ -16,6 +16,13 @@ table Stage    | text: Str {
   upper_canary | "Canary"
 }
 
+table Analysis | id: Str? {
+  unnamed      | none
+  empty        | ""
+  first        | "run"
+  upper_first  | "Run"
+}
+
 type Few = Int where 1 <= it <= 4
 
 data Registration {
@@ -28,7 +35,7 @@ data Registration {
 }
 
 type Registrations = List<Registration> where 1 <= it.size <= 6
-type Step = report(Release, Stage, Verdict) | wait_and_run(Few) | run
+type Step = report(Release, Stage, Verdict, Analysis) | wait_and_run(Few) | run
 
 data Job {
   release: Release,
@@ -47,7 +54,7 @@ data Call { hook: Int, attempt: Attempt }
 
 type Model {
   now: Int = 0,
-  seen: List<(Release, Stage, Verdict)> = [],
+  seen: List<(Release, Stage, Verdict, Analysis)> = [],
   jobs: List<Job> = [],
   calls: List<Call> = [],
 }
@@ -62,10 +69,12 @@ fn Model.report(
   release: Release,
   stage: Stage,
   verdict: Verdict,
+  given: Analysis,
   all: [Registration],
 ) -> Receipt {
-  if @seen.has((release, stage, verdict)) { return :duplicate }
-  @seen.push((release, stage, verdict))
+  analysis = if given is :empty { Analysis.unnamed } else { given }
+  if @seen.has((release, stage, verdict, analysis)) { return :duplicate }
+  @seen.push((release, stage, verdict, analysis))
   for hook, registration in all {
     if registration.verdict != verdict { continue }
     @jobs.push(Job { release, stage, name: name_at(all, hook), hook, registration, due: @now })
@@ -169,9 +178,9 @@ test "the package agrees with a plain list" (registrations: Registrations, steps
     hooks = hooks_for(registrations)
     var model = Model {}
     for step in steps {
-      if step is :report(release, stage, verdict) {
-        expect hooks.report(release.text, stage.text, verdict)
-          == model.report(release, stage, verdict, registrations)
+      if step is :report(release, stage, verdict, analysis) {
+        expect hooks.report(release.text, stage.text, verdict, analysis.id)
+          == model.report(release, stage, verdict, analysis, registrations)
       } else {
         seconds = if step is :wait_and_run(time) { time } else { 0 }
         Clock.advance(1s * seconds)
