@@ -4,22 +4,22 @@
 - **Does a rollback hold back other releases?** SPEC.md's summary says "every promotion is refused", and its details say "any rollback action for that release". The package follows the details: it refuses every promotion of that release, at any stage, and no other's. Otherwise one abandoned rollback would also block the release that fixes it.
 - **Should the queue survive a restart?** SPEC.md doesn't ask for that, so the queue is in memory. A restarted program has forgotten its actions and its refusals until the verdicts are reported again.
 - **May an operator clear an abandoned rollback?** SPEC.md gives no way, so there is none, and that release stays refused.
-- **Can one release fail the same stage twice?** If it's rolled back, tried again under the same name and fails again, the second verdict counts as a repeat. Nothing is rolled back, and the release may be promoted. Callers can put a run number in the stage, or `report` could take an id for each analysis.
 - **Should a canceled runner use up an attempt?** It does, since the action may have had its effect and SPEC.md caps the attempts. So a runner that's canceled often can abandon a sound rollback, and its release stays refused.
 - **Should an attempt have a time limit by default?** It has none, since any limit could cut a slow rollback short. So an action that hangs is never retried, and it stalls a loop that calls `run_due`.
 - **May different sets of hooks share a queue?** The package expects them to be the same. If they aren't, the first set to report a verdict decides its actions, so another set's rollback may never be queued. And a runner that lacks a hook uses up that action's attempts. The queue could instead refuse hooks that differ from the first that it saw.
 - **Should a promotion hold off new verdicts?** `check_promotion` only answers for that moment, so a verdict that arrives during the promotion doesn't stop it.
 
 ## Rules that must always hold
-1. A release is never promoted while one of its rollbacks is unfinished or has failed for good, and nothing else holds it back.
-2. A verdict queues each of its actions once, however often it's reported.
+1. A release is never promoted while one of its rollbacks, under any analysis id, is unfinished or has failed for good, and nothing else holds it back.
+2. A verdict with a given id queues each of its actions once, however often it's reported, and a new id always queues them afresh.
 3. An action is never attempted more often than its limit allows, nor again once it has succeeded.
 4. Each retry waits at least as long as the one before.
 5. No action is lost: each one is attempted when it's due, until it succeeds or runs out of attempts.
 6. An abandoned action stays listed, with its last error.
 
 ## Other rules
-- Two reports are the same verdict if their release, stage and verdict all match. Names are compared exactly.
+- Two reports are the same verdict only if their release, stage, verdict and analysis id all match. Names and ids are compared exactly.
+- An action's key ends with its analysis id, and its printed status and JSON give the id. Without an id they leave that part out. An announcement's wording never has it.
 - A later verdict, even a pass, cancels no action and lifts no refusal.
 - A release that has had no verdict may be promoted. A pause or an announcement never refuses one.
 - An action that's registered after a verdict was reported isn't queued for it, even by a repeat.

@@ -27,7 +27,7 @@ fn main() {
       retry = Retry { max_attempts: 8, max_delay: 1m, attempt_timeout: 30s }
       hooks.on(:failed, :rollback, "shift traffic back", retry, attempt => roll_back(attempt))
 
-      hooks.report("api-2.4", "10%", :failed)
+      hooks.report("api-2.4", "10%", :failed, analysis_id: "run-1")
       promote("api-2.4") catch refusal { Console.print("{refusal}") }
 
       hooks.run_due()
@@ -37,6 +37,8 @@ fn main() {
 }
 ```
 
+**Give each analysis its own id.** Without ids, a second failure of the same stage can't be told from a repeat of the first, so nothing is rolled back and the release may be promoted. An id is any text, and an empty one is the same as none. An action finds it in `attempt.analysis_id`, and a dashboard in `status.analysis_id`.
+
 `runs.keeping` lets the hooks keep your closures. Put the `with` for `Queue`, and for any port that your actions use, outside it. In an HTTP server, `http.serve` takes its place: make the hooks where you add the routes, and call `run_until_canceled` from `router.background`. If the server uses `cores.each`, **put the `with` for `Queue` outside that too**. Otherwise each core has its own queue, and one may promote a release that another refuses.
 
 demo/main.stet also runs the actions in the background and provides a channel. Try it with `stet run demo/main.stet`.
@@ -45,7 +47,7 @@ demo/main.stet also runs the actions in the background and provides a channel. T
 |-|-|
 | `hooks.on(verdict, kind, name, retry, run)` | Registers a `:rollback`, a `:pause` or an `:announcement`. `retry` is optional. |
 | `hooks.announce(verdict, channel, retry)` | Registers an announcement that's posted through the `Channel` port, which you provide. |
-| `hooks.report(release, stage, verdict)` | Queues the verdict's actions. It returns `:accepted`, or `:duplicate` for a repeat. |
+| `hooks.report(release, stage, verdict, analysis_id)` | Queues the verdict's actions. It returns `:accepted`, or `:duplicate` if all four match an earlier report. `analysis_id` is optional. |
 | `hooks.run_due()` | Makes one attempt at each action that's due, and waits for them. |
 | `hooks.run_until_canceled()` | Runs actions as they come due. Give it a task of its own. |
 | `check_promotion(release)` | Fails with the rollbacks that hold the release back. Call it just before each promotion. |
@@ -86,8 +88,8 @@ test "the announcement outlasts an outage" with verdicthooks {
 
 These are proved of the queue, which keeps the records and makes each decision:
 
-- It refuses a promotion exactly when that release has a rollback that hasn't succeeded. The refusal lists each such rollback, and no other action.
-- A new verdict queues one action for each that it's given, and a repeated one changes nothing. A verdict only counts as a repeat if that same one was reported before.
+- It refuses a promotion exactly when that release has a rollback, under any id, that hasn't succeeded. The refusal lists each such rollback, and no other action.
+- A new verdict queues one action for each that it's given, and a repeated one changes nothing. A verdict only counts as a repeat if that same one was reported before, with the same id.
 - It never starts an action more often than its limit, before it's due, or after it has succeeded or been abandoned.
 - The first retry is due after `first_delay`. Each later delay is twice the one before, up to `max_delay`, so it's never shorter.
 - Asked for work, it starts an action whenever one is due, and passes none over for one that came due later.
@@ -97,8 +99,8 @@ These are proved of the queue, which keeps the records and makes each decision:
 These are proved of the calls around the queue:
 
 - `on` and `announce` register the verdict, kind, name and retry that they're given, and fail exactly when that verdict already has the name.
-- `report` gives the queue the release, stage and verdict unchanged, with just that verdict's actions. It, `check_promotion`, `actions` and `actions_of` return the queue's own answer.
-- An attempt calls at most one hook, which is the one with its verdict, name and kind, and tells it the right release, stage and number. It's only recorded as a success if that hook reported one.
+- `report` gives the queue the release, stage, verdict and id unchanged, except that an empty id becomes none, with just that verdict's actions. It, `check_promotion`, `actions` and `actions_of` return the queue's own answer.
+- An attempt calls at most one hook, which is the one with its verdict, name and kind, and tells it the right release, stage, id and number. It's only recorded as a success if that hook reported one.
 - One call of `run_due` only starts what was due at a single reading of the clock.
 - An announcement only posts to its own channel, and a post fails unless the channel says that it was posted.
 

@@ -2,7 +2,7 @@
 
 import json { Json }
 import time
-import ./action { Action, Kind, Report, Verdict }
+import ./action { Action, AnalysisId, Kind, Report, Verdict }
 
 // An action is `queued` until its first attempt, and `retrying` between a failure and the next.
 pub type State = queued | running | retrying | done | abandoned
@@ -11,6 +11,7 @@ pub data Status {
   release: Text,
   stage: Text,
   verdict: Verdict,
+  analysis_id: AnalysisId? = none,
   name: Text,
   kind: Kind,
   state: State,
@@ -24,7 +25,9 @@ pub Status is Json
 
 Status is Shown {
   fn text(self) -> Text {
-    var line = "{@release} at {@stage} ({@verdict.name}): {@kind.name} \"{@name}\" is {@state.name}"
+    var line = "{@release} at {@stage} ({@verdict.name}"
+    if @analysis_id is some(id) { line += ", analysis \"{id}\"" }
+    line += "): {@kind.name} \"{@name}\" is {@state.name}"
     if @state is :retrying and @next_attempt_in is some(delay) { line += " in {delay}" }
     if @attempts > 0 { line += ", attempts: {@attempts} of {@max_attempts}" }
     if @last_error is some(error) { line += ", last error: {error}" }
@@ -33,8 +36,13 @@ Status is Shown {
 }
 
 internal fn status_of(action: Action, now: MonotonicTime) -> Status {
-  claim Report { release: result.release, stage: result.stage, verdict: result.verdict }
-    == action.report
+  claim Report {
+    release: result.release,
+    stage: result.stage,
+    verdict: result.verdict,
+    analysis_id: result.analysis_id,
+  } == action.report
+
   claim result.name == action.plan.name and result.kind == action.plan.kind
   claim result.attempts == action.attempts and result.max_attempts == action.plan.retry.max_attempts
   claim result.last_error == action.last_error
@@ -56,6 +64,7 @@ internal fn status_of(action: Action, now: MonotonicTime) -> Status {
     release: action.report.release,
     stage: action.report.stage,
     verdict: action.report.verdict,
+    analysis_id: action.report.analysis_id,
     name: action.plan.name,
     kind: action.plan.kind,
     state: match action.progress {

@@ -32,6 +32,16 @@ test "a status can be sent as JSON" {
       + `"state":"retrying","attempts":1,"max_attempts":5,"next_attempt_in":5,"last_error":"busy"}`
 }
 
+test "a status gives its analysis id, as text and as JSON" {
+  report = Report { release: "api-2.4", stage: "10%", verdict: :failed, analysis_id: "run-1" }
+  action = Action(report, Plan { name: "undo", kind: :rollback, retry: Retry {} }, start)
+  status = status_of(action, start)
+  expect "{status}" == `api-2.4 at 10% (failed, analysis "run-1"): rollback "undo" is queued`
+  expect json.encode(status)
+    == `{"release":"api-2.4","stage":"10%","verdict":"failed","analysis_id":"run-1","name":"undo",`
+      + `"kind":"rollback","state":"queued","attempts":0,"max_attempts":5,"next_attempt_in":0}`
+}
+
 test "a status shows the verdict and the kind that its action has" {
   verdict = each(Verdict.all)
   kind = each(Kind.all)

@@ -19,6 +19,7 @@ import ./status
 pub type Retry = retry.Retry
 pub type Verdict = action.Verdict
 pub type Kind = action.Kind
+pub type AnalysisId = action.AnalysisId
 pub type State = status.State
 pub type Status = status.Status
 pub type Receipt = ledger.Receipt
@@ -30,12 +31,22 @@ pub locked port Queue = Ledger
 pub fn new_queue() -> Ledger uses tasks { Ledger(tasks.Notify.new()) }
 
 // What an action is told each time that it runs. `number` is 1 the first time.
-pub data Attempt { release: Text, stage: Text, verdict: Verdict, name: Text, number: Int }
+pub data Attempt {
+  release: Text,
+  stage: Text,
+  verdict: Verdict,
+  name: Text,
+  number: Int,
+  analysis_id: AnalysisId? = none,
+}
 
 // Returns a key that's the same for each attempt at an action, and differs between actions. An
 // attempt that timed out may have worked, so send this to a service that can ignore a repeat.
 pub fn Attempt.key(self) -> Text {
-  "{@release.percent_encode()}/{@stage.percent_encode()}/{@verdict.name}/{@name.percent_encode()}"
+  var key =
+    "{@release.percent_encode()}/{@stage.percent_encode()}/{@verdict.name}/{@name.percent_encode()}"
+  if @analysis_id is some(id) { key += "/{id.percent_encode()}" }
+  key
 }
 
 // The team's chat, which you provide if you call `Hooks.announce`. `key` is `Attempt.key`.
@@ -149,7 +160,8 @@ fn Hooks.find(self, verdict: Verdict, name: Str) -> read Hook? {
 }
 
 // Queues the verdict's actions, without running them. If this stage of this release has already had
-// the same verdict, it does nothing.
+// the same verdict with the same `analysis_id`, it does nothing. So give each analysis its own id,
+// or a second failure is taken for a repeat. An empty id is the same as none.
 pub fn Hooks.report(
   self,
   release: Str,
@@ -168,7 +180,8 @@ pub fn Hooks.report(
   }
 
   plans = @hooks.filter_map(hook => if hook.verdict == verdict { hook.plan } else { none })
-  Queue.record(Report { release, stage, verdict }, plans, Clock.monotonic())
+  report = Report { release, stage, verdict, analysis_id: AnalysisId.of(analysis_id else "") }
+  Queue.record(report, plans, Clock.monotonic())
 }
 
 // Makes one attempt at each action that's due now, and returns when they have all ended. They run
@@ -265,8 +278,12 @@ fn Hooks.attempt(self, action: Action) -> Outcome {
   claim Hook.call.calls.size <= 1
   claim if result is :success { Hook.call returned :success }
   claim before Hook.call(_, attempt) {
-    Report { release: attempt.release, stage: attempt.stage, verdict: attempt.verdict }
-        == action.report
+    Report {
+      release: attempt.release,
+      stage: attempt.stage,
+      verdict: attempt.verdict,
+      analysis_id: attempt.analysis_id,
+    } == action.report
       and attempt.name == action.plan.name
       and attempt.number == action.attempts
   }
@@ -280,7 +297,7 @@ fn Hooks.attempt(self, action: Action) -> Outcome {
     )
   }
 
-  Report { release, stage, verdict, analysis_id: _ } = action.report
+  Report { release, stage, verdict, analysis_id } = action.report
   name = action.plan.name
 
   // Another Hooks may have queued the action.
@@ -289,7 +306,7 @@ fn Hooks.attempt(self, action: Action) -> Outcome {
     return :failure("these hooks use this name for another kind of action")
   }
 
-  attempt = Attempt { release, stage, verdict, name, number: action.attempts }
+  attempt = Attempt { release, stage, verdict, name, number: action.attempts, analysis_id }
   match tasks.within(action.plan.retry.attempt_timeout, () => hook.call(attempt)) {
     :whole(outcome) => outcome
 

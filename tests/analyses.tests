@@ -1,7 +1,8 @@
 // One stage of a release may be analyzed many times, and an id tells the verdicts apart.
 
+import error
 import runs
-import verdicthooks { Attempt, Hooks, PromotionRefused, Status, actions, check_promotion }
+import verdicthooks { Attempt, Hooks, PromotionRefused, Retry, Status, actions, check_promotion }
 
 with verdicthooks
 
@@ -24,7 +25,7 @@ test "a stage that fails again is rolled back again, and refused until then" {
 
     expect hooks.report("api-2.4", "10%", :failed, "run-2") == :accepted
     expect check_promotion("api-2.4") fails PromotionRefused {
-      rollbacks: [Status { state: :queued, .. }],
+      rollbacks: [Status { analysis_id: some("run-2"), state: :queued, .. }],
       ..,
     }
 
@@ -34,8 +35,46 @@ test "a stage that fails again is rolled back again, and refused until then" {
   })
 
   attempts = Traffic.shift_back.calls.map(call => call.args.attempt)
-  expect attempts.map(attempt => attempt.number) == [1, 1]
+  expect attempts.map(attempt => (attempt.analysis_id, attempt.number))
+    == [(some("run-1"), 1), (some("run-2"), 1)]
   expect attempts[0].key() != attempts[1].key()
   expect actions().map(action => action.state) == [:done, :done]
   expect check_promotion("api-2.4") succeeds
+}
+
+test "an empty id is the same as none, and other ids have to match exactly" {
+  runs.keeping(() => {
+    hooks = hooks_with_rollback()
+    expect hooks.report("api-2.4", "10%", :failed) == :accepted
+    expect hooks.report("api-2.4", "10%", :failed, "") == :duplicate
+    expect hooks.report("api-2.4", "10%", :failed, "run-1") == :accepted
+    expect hooks.report("api-2.4", "10%", :failed, "RUN-1") == :accepted
+    hooks.run_due()
+  })
+
+  expect actions().map(action => action.analysis_id) == [none, some("run-1"), some("RUN-1")]
+  expect Traffic.shift_back.calls[0].args.attempt.key()
+    == "api-2.4/10%25/failed/shift%20traffic%20back"
+}
+
+test "a later analysis's rollback doesn't clear one that was abandoned" {
+  runs.keeping(() => {
+    var hooks = Hooks()
+    hooks.on(:failed, :rollback, "shift traffic back", Retry { max_attempts: 1 }, attempt => {
+      if attempt.analysis_id == "run-1" { fail error.other("busy") }
+    })
+
+    for id in ["run-1", "run-2"] {
+      hooks.report("api-2.4", "10%", :failed, id)
+      hooks.run_due()
+    }
+  })
+
+  expect actions().map(action => action.state) == [:abandoned, :done]
+  expect check_promotion("api-2.4") fails PromotionRefused {
+    rollbacks: [
+      Status { analysis_id: some("run-1"), state: :abandoned, last_error: some("busy"), .. },
+    ],
+    ..,
+  }
 }

@@ -1,5 +1,5 @@
 import runs
-import verdicthooks { Attempt, Channel, Hooks, Post, Retry, Verdict, actions }
+import verdicthooks { AnalysisId, Attempt, Channel, Hooks, Post, Retry, Verdict, actions }
 
 with verdicthooks
 
@@ -44,6 +44,22 @@ test "each verdict is posted in its own channels, with its release and stage" {
     ("#Releases", "Canary verdict for API-2.4 at EU: pass"),
     ("#Releases", "Canary verdict for web-7 at 100%: failed"),
     ("#on-call", "Canary verdict for web-7 at 100%: failed"),
+  ]
+}
+
+test "each analysis is announced in the same words, with its own key" {
+  runs.keeping(() => {
+    var hooks = Hooks()
+    hooks.announce(:failed, "#releases")
+    hooks.report("api-2.4", "10%", :failed, "run-1")
+    hooks.report("api-2.4", "10%", :failed, "run/2")
+    hooks.run_due()
+  })
+
+  message = "Canary verdict for api-2.4 at 10%: failed"
+  expect Channel.posts == [
+    Post { channel: "#releases", message, key: "api-2.4/10%25/failed/%23releases/run-1" },
+    Post { channel: "#releases", message, key: "api-2.4/10%25/failed/%23releases/run%2F2" },
   ]
 }
 
@@ -98,13 +114,16 @@ test "two attempts have the same key exactly when they're at the same action" {
     for stage in names {
       for name in names {
         for verdict in Verdict.all {
-          keys.add(Attempt { release, stage, verdict, name, number: 1 }.key())
+          for id in names {
+            analysis_id = AnalysisId.of(id)
+            keys.add(Attempt { release, stage, verdict, name, number: 1, analysis_id }.key())
+          }
         }
       }
     }
   }
 
-  expect keys.size == names.size.pow(3) * Verdict.all.size
+  expect keys.size == names.size.pow(4) * Verdict.all.size
 }
 
 test "a verdict can't be announced twice in one channel, and the first registration stands" {

@@ -16,7 +16,7 @@ table Stage    | text: Str {
   upper_canary | "Canary"
 }
 
-table Analysis | id: Str? {
+table Analysis | id: Text? {
   unnamed      | none
   empty        | ""
   first        | "run"
@@ -40,6 +40,7 @@ type Step = report(Release, Stage, Verdict, Analysis) | wait_and_run(Few) | run
 data Job {
   release: Release,
   stage: Stage,
+  analysis: Analysis,
   name: Text,
   hook: Int,
   registration: Registration,
@@ -77,7 +78,15 @@ fn Model.report(
   @seen.push((release, stage, verdict, analysis))
   for hook, registration in all {
     if registration.verdict != verdict { continue }
-    @jobs.push(Job { release, stage, name: name_at(all, hook), hook, registration, due: @now })
+    @jobs.push(Job {
+      release,
+      stage,
+      analysis,
+      name: name_at(all, hook),
+      hook,
+      registration,
+      due: @now,
+    })
   }
 
   :accepted
@@ -95,6 +104,7 @@ fn Model.run(edit self) {
       verdict: rules.verdict,
       name: job.name,
       number: job.attempts,
+      analysis_id: job.analysis.id,
     }
 
     @calls.push(Call { hook: job.hook, attempt })
@@ -136,7 +146,7 @@ fn expect_agreement(model: Model) {
   for index, job in model.jobs {
     action = actions[index]
     expect action.release == job.release.text and action.stage == job.stage.text
-    expect action.verdict == job.registration.verdict
+    expect action.verdict == job.registration.verdict and action.analysis_id == job.analysis.id
     expect action.name == job.name and action.kind == job.registration.kind
     expect action.state == job.state and action.last_error == job.last_error
     expect action.attempts == job.attempts and action.max_attempts == job.registration.max_attempts
