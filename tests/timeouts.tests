@@ -3,7 +3,9 @@
 import runs
 import sim
 import tasks
-import verdicthooks { Hooks, PromotionRefused, Queue, Retry, Status, actions, check_promotion }
+import verdicthooks {
+  Channel, Hooks, Kind, PromotionRefused, Queue, Retry, Status, actions, check_promotion,
+}
 
 locked port Starts = StartLog { add, all }
 
@@ -55,4 +57,42 @@ test "a rollback with no time limit is still at its first attempt a week later" 
       expect check_promotion("api-2.4") fails PromotionRefused { .. }
     })
   })
+}
+
+type SilentChannel {}
+
+SilentChannel is Channel {
+  fn post(self, _channel: Str, _message: Str, _key: Str) -> Channel.post {
+    _ = tasks.sleep(forever)
+    :canceled
+  }
+}
+
+type Few = Int where 1 <= it <= 4
+
+test "no action hangs for good unless it was registered with no time limit" (
+  max_attempts: Few,
+  delay_minutes: Few,
+  is_in_background: Bool,
+) with Channel = SilentChannel {} {
+  retry = Retry { max_attempts, first_delay: 1m * delay_minutes }
+  runs.keeping(() => {
+    var hooks = Hooks()
+    for kind in Kind.all {
+      hooks.on(:failed, kind, "default {kind.name}", _ => hang_if(true))
+      hooks.on(:failed, kind, "adjusted {kind.name}", retry, _ => hang_if(true))
+    }
+
+    hooks.announce(:failed, "#default")
+    hooks.announce(:failed, "#adjusted", retry)
+    hooks.report("api-2.4", "10%", :failed)
+    tasks.limit_waits(2h, () => if is_in_background {
+      hooks.run_until_canceled()
+    } else {
+      while tasks.sleep(1m) is :woke { hooks.run_due() }
+    })
+  })
+
+  expect actions().map(action => action.state) == List.filled(8, :abandoned)
+  expect actions().all(action => (action.last_error else "").starts_with("the attempt timed out"))
 }
