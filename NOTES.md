@@ -5,7 +5,6 @@
 - **Should the queue survive a restart?** SPEC.md doesn't ask for that, so the queue is in memory. A restarted program has forgotten its actions and its refusals until the verdicts are reported again.
 - **May an operator clear an abandoned rollback?** SPEC.md gives no way, so there is none, and that release stays refused.
 - **Should a canceled runner use up an attempt?** It does, since the action may have had its effect and SPEC.md caps the attempts. So a runner that's canceled often can abandon a sound rollback, and its release stays refused.
-- **Should an attempt have a time limit by default?** It has none, since any limit could cut a slow rollback short. So an action that hangs is never retried, and it stalls a loop that calls `run_due`.
 - **May different sets of hooks share a queue?** The package expects them to be the same. If they aren't, the first set to report a verdict decides its actions, so another set's rollback may never be queued. And a runner that lacks a hook uses up that action's attempts. The queue could instead refuse hooks that differ from the first that it saw.
 - **Should a promotion hold off new verdicts?** `check_promotion` only answers for that moment, so a verdict that arrives during the promotion doesn't stop it.
 
@@ -26,6 +25,7 @@
 - A verdict's actions need different names, and `announce` names its action after the channel.
 - Actions start in the order they come due, and then in the order they were registered and queued. None waits for another to end.
 - A delay is counted from the end of the failed attempt, on the monotonic clock, and has no jitter.
+- An attempt's time limit applies to every kind of action. It's 10 minutes, unless the action was registered with another or with none.
 - An attempt has failed if it panics, or if a timeout or a cancel interrupts it, even if the action then returns normally. That counts toward the limit. A panic's message is logged, and isn't kept as the last error.
 - A queued action only runs a hook with its own verdict, name and kind. If the hooks that run the queue have no such hook, that attempt fails.
 - Finished actions stay listed too, so memory grows with the number of verdicts.

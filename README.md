@@ -53,9 +53,9 @@ demo/main.stet also runs the actions in the background and provides a channel. T
 | `check_promotion(release)` | Fails with the rollbacks that hold the release back. Call it just before each promotion. |
 | `actions()`, `actions_of(release)` | List each action's state, attempts, time to its next attempt and last error. A `Status` can be printed or encoded as JSON. |
 
-By default an action gets 5 attempts with no time limit, and its delay starts at 1 s and doubles. An attempt that timed out may still have worked, so make your actions safe to repeat, or send `attempt.key()` as an idempotency key. Tasks and cores can share one `Queue`, if each core registers the same hooks.
+By default an action gets 5 attempts of up to 10 minutes each, and its delay starts at 1 s and doubles. Set `attempt_timeout` to another limit, or to `forever` for none. An attempt that timed out may still have worked, so make your actions safe to repeat, or send `attempt.key()` as an idempotency key. Tasks and cores can share one `Queue`, if each core registers the same hooks.
 
-- If you call `run_due` in a loop, give every action an `attempt_timeout`. One that hangs keeps the call from returning, so no retry or new rollback starts. `run_until_canceled` doesn't have this problem.
+- If you call `run_due` in a loop, give every action a short `attempt_timeout`. One that hangs keeps the call from returning until it times out, and meanwhile no retry or new rollback starts. `run_until_canceled` doesn't have this problem.
 - A timeout only interrupts waits. An action that computes without waiting runs to its end, and holds up the others on its core.
 - Canceling a runner fails the attempts that it's making, and they count toward their limits. So don't run one under a short deadline.
 

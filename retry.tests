@@ -20,9 +20,9 @@ test "delays never shrink, even where doubling would overflow" (retry: Retry) {
   expect delays.is_sorted() and delays.last() == retry.max_delay
 }
 
-test "by default an action gets 5 attempts with no time limit" {
+test "by default an action gets 5 attempts of up to 10 minutes each" {
   expect Retry {}
-    == Retry { max_attempts: 5, first_delay: 1s, max_delay: forever, attempt_timeout: forever }
+    == Retry { max_attempts: 5, first_delay: 1s, max_delay: forever, attempt_timeout: 10m }
 }
 
 test "a retry that couldn't work panics when it's made" {

@@ -185,8 +185,9 @@ pub fn Hooks.report(
 }
 
 // Makes one attempt at each action that's due now, and returns when they have all ended. They run
-// side by side, but one that hangs keeps this from returning, and so holds up the retries that your
-// next call would make. Give each an `attempt_timeout`, or use `run_until_canceled`.
+// side by side, but one that hangs keeps this from returning until it times out, and so holds up
+// the retries that your next call would make. Give each a short `attempt_timeout`, or use
+// `run_until_canceled`.
 pub fn Hooks.run_due(self) uses Queue, Clock, tasks {
   claim Hooks.run_due_at.calls.size == 1
   claim never uses Queue.start_next except [Hooks.run_due_at]

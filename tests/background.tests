@@ -130,7 +130,8 @@ test "a rollback starts however many announcements hang" {
   is_in_background = each(true, false)
   runs.keeping(() => {
     var hooks = Hooks()
-    hooks.on(:degraded, :announcement, "hang", _ => { _ = tasks.sleep(forever) })
+    no_limit = Retry { attempt_timeout: forever }
+    hooks.on(:degraded, :announcement, "hang", no_limit, _ => { _ = tasks.sleep(forever) })
     hooks.on(:failed, :rollback, "roll back", _ => {})
     for stage in 0..1_000 { hooks.report("api", "{stage}", :degraded) }
     hooks.report("api", "10%", :failed)

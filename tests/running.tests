@@ -238,7 +238,8 @@ test "a failure counts whatever its text is, and all of that is kept" {
 
 test "an attempt may take as long as its timeout allows" {
   (retry, state) = each(
-    (Retry {}, State.done),
+    (Retry {}, State.retrying),
+    (Retry { attempt_timeout: forever }, State.done),
     (Retry { attempt_timeout: 31 * 24h }, State.done),
     (Retry { attempt_timeout: 29 * 24h }, State.retrying),
   )

@@ -21,6 +21,11 @@ fn hang_if(condition: Bool) {
   if condition { _ = tasks.sleep(forever) }
 }
 
+// These are whole seconds, since an idle pool of workers pauses for 1 ms once it's woken.
+fn seconds_of_starts(start: MonotonicTime) -> List<Int> {
+  Starts.all().map(time => (time - start).seconds())
+}
+
 // Reports a failure, and has `watch` look on while the background runner works.
 fn report_and_watch(hooks: Hooks, watch: concurrent fn()) {
   sim.set_max_delay(0ms)
@@ -42,7 +47,7 @@ test "by default a rollback that hangs times out after 10 minutes, and is retrie
     })
   })
 
-  expect Starts.all().map(time => time - start) == [0s, 10m + 1s]
+  expect seconds_of_starts(start) == [0, 601]
   expect check_promotion("api-2.4") succeeds
 }
 
