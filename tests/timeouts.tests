@@ -4,7 +4,7 @@ import runs
 import sim
 import tasks
 import verdicthooks {
-  Channel, Hooks, Kind, PromotionRefused, Queue, Retry, Status, actions, check_promotion,
+  Channel, Hooks, Kind, PromotionRefused, Queue, Retry, State, Status, actions, check_promotion,
 }
 
 locked port Starts = StartLog { add, all }
@@ -62,6 +62,43 @@ test "a rollback with no time limit is still at its first attempt a week later" 
       expect check_promotion("api-2.4") fails PromotionRefused { .. }
     })
   })
+}
+
+test "an attempt's time limit applies to every kind of action" {
+  kind = each(Kind.all)
+  start = Clock.monotonic()
+  runs.keeping(() => {
+    var hooks = Hooks()
+    hooks.on(
+      :failed,
+      kind,
+      "hold",
+      Retry { max_attempts: 2, attempt_timeout: 30s },
+      _ => hang_if(true),
+    )
+    report_and_watch(hooks, () => {
+      // This looks in the middle of each second, from 0.5 s to 61.5 s.
+      _ = tasks.sleep(500ms)
+      for second in 0..=61 {
+        expect actions()[0].state == match second {
+          30 => State.retrying
+          61 => :abandoned
+          else => :running
+        }
+
+        if kind is :rollback {
+          expect check_promotion("api-2.4") fails PromotionRefused { .. }
+        } else {
+          expect check_promotion("api-2.4") succeeds
+        }
+
+        _ = tasks.sleep(1s)
+      }
+    })
+  })
+
+  expect seconds_of_starts(start) == [0, 31]
+  expect actions() is [Status { attempts: 2, last_error: some("the attempt timed out"), .. }]
 }
 
 type SilentChannel {}
