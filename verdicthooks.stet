@@ -80,6 +80,13 @@ spec fn Hooks.registered(self) -> [(Verdict, Plan)] {
   @hooks.map(hook => (hook.verdict, hook.plan))
 }
 
+spec fn Hooks.has_hook_for(self, action: Action) -> Bool {
+  @hooks.any(
+    hook => hook.is_for(action.report.verdict, action.plan.name)
+      and hook.plan.kind == action.plan.kind
+  )
+}
+
 pub data NameTaken { verdict: Verdict, name: Text }
 
 NameTaken is Shown {
@@ -201,6 +208,11 @@ fn Hooks.run_due_at(self, now: MonotonicTime) {
   claim before Queue.start_next(time) { time == now }
   claim never uses Queue.finish except [Hooks.run, finish_as_stopped]
 
+  // An action's attempts are only used by a runner that has its hook.
+  claim every Queue.start_next(_) returned answer {
+    if answer is some(started) { @has_hook_for(started.action) }
+  }
+
   tasks.workers(
     max_tasks: tasks.unlimited,
     () => if start_next(now) is some(running) { :ok(running) } else { :done },
@@ -212,6 +224,11 @@ fn Hooks.run_due_at(self, now: MonotonicTime) {
 // tasks or cores may call this at once, and each attempt goes to one of them.
 pub fn Hooks.run_until_canceled(self) uses Queue, Clock, tasks {
   claim never uses Queue.finish except [Hooks.run, finish_as_stopped]
+
+  // An action's attempts are only used by a runner that has its hook.
+  claim every Queue.start_next(_) returned answer {
+    if answer is some(started) { @has_hook_for(started.action) }
+  }
 
   // With any limit, enough announcements that hang would keep a rollback from starting.
   tasks.workers(max_tasks: tasks.unlimited, wait_for_next, running => @run(running))
@@ -291,12 +308,7 @@ fn Hooks.attempt(self, action: Action) -> Outcome {
 
   // Whichever hooks queued the action, only one that's registered as a rollback can complete a
   // rollback, and traffic is never rolled back in place of a pause or an announcement.
-  claim if Hook.call called {
-    @hooks.any(
-      hook => hook.is_for(action.report.verdict, action.plan.name)
-        and hook.plan.kind == action.plan.kind
-    )
-  }
+  claim if Hook.call called { @has_hook_for(action) }
 
   Report { release, stage, verdict, analysis_id } = action.report
   name = action.plan.name

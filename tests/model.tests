@@ -35,6 +35,9 @@ data Registration {
 }
 
 type Registrations = List<Registration> where 1 <= it.size <= 6
+
+// Two sets of hooks share the queue, and each step uses one of them.
+type Team = Int where 0 <= it <= 1
 type Step = report(Release, Stage, Verdict, Analysis) | wait_and_run(Few) | run
 
 data Job {
@@ -42,7 +45,6 @@ data Job {
   stage: Stage,
   analysis: Analysis,
   name: Text,
-  hook: Int,
   registration: Registration,
   due: Int,
   attempts: Int = 0,
@@ -50,8 +52,8 @@ data Job {
   last_error: Text? = none,
 }
 
-// One run of the hook that was registered at this position.
-data Call { hook: Int, attempt: Attempt }
+// One run of the hook that this team registered at this position.
+data Call { team: Team, hook: Int, attempt: Attempt }
 
 type Model {
   now: Int = 0,
@@ -60,7 +62,7 @@ type Model {
   calls: List<Call> = [],
 }
 
-// Each verdict numbers its own actions, so different verdicts use the same names.
+// Each verdict numbers its own actions, so different verdicts and teams use the same names.
 fn name_at(all: [Registration], index: Int) -> Text {
   "Action {all[..index].count(earlier => earlier.verdict == all[index].verdict)}"
 }
@@ -78,25 +80,26 @@ fn Model.report(
   @seen.push((release, stage, verdict, analysis))
   for hook, registration in all {
     if registration.verdict != verdict { continue }
-    @jobs.push(Job {
-      release,
-      stage,
-      analysis,
-      name: name_at(all, hook),
-      hook,
-      registration,
-      due: @now,
-    })
+    @jobs.push(Job { release, stage, analysis, name: name_at(all, hook), registration, due: @now })
   }
 
   :accepted
 }
 
-fn Model.run(edit self) {
+fn Model.run(edit self, team: Team, all: [Registration]) {
   for index in List.filled_by(@jobs.size, index => index).sorted_by(index => @jobs[index].due) {
     edit job = @jobs[index]
     if job.state is :done | :abandoned or job.due > @now { continue }
     rules = copy job.registration
+    hook = List
+        .filled_by(all.size, at => at)
+        .find_where(
+          at => all[at].verdict == rules.verdict
+            and all[at].kind == rules.kind
+            and name_at(all, at) == job.name
+        )
+      else continue
+
     job.attempts += 1
     attempt = Attempt {
       release: job.release.text,
@@ -107,9 +110,10 @@ fn Model.run(edit self) {
       analysis_id: job.analysis.id,
     }
 
-    @calls.push(Call { hook: job.hook, attempt })
+    @calls.push(Call { team, hook, attempt })
 
-    if job.attempts >= rules.first_success {
+    // The code is the runner's, and the retry is the one that the action was queued with.
+    if job.attempts >= all[hook].first_success {
       job.state = :done
       continue
     }
@@ -125,14 +129,14 @@ port Effects {
   happened(call: Call)
 }
 
-fn hooks_for(registrations: [Registration]) -> Hooks {
+fn hooks_for(team: Team, registrations: [Registration]) -> Hooks {
   var hooks = Hooks()
   for index, rules in registrations {
     first_delay = 1s * rules.first_delay_seconds
     max_delay = first_delay * rules.max_delay_factor
     retry = Retry { max_attempts: rules.max_attempts, first_delay, max_delay }
     hooks.on(rules.verdict, rules.kind, name_at(registrations, index), retry, attempt => {
-      Effects.happened(Call { hook: index, attempt })
+      Effects.happened(Call { team, hook: index, attempt })
       if attempt.number < rules.first_success { fail error.other("failure {attempt.number}") }
     })
   }
@@ -182,12 +186,14 @@ fn expect_agreement(model: Model) {
   }
 }
 
-test "the package agrees with a plain list" (registrations: Registrations, steps: List<Step>)
+test "the package agrees with a plain list" (teams: [Registrations; 2], steps: List<(Team, Step)>)
     with verdicthooks {
   runs.keeping(() => {
-    hooks = hooks_for(registrations)
+    sets = [hooks_for(0, teams[0]), hooks_for(1, teams[1])]
     var model = Model {}
-    for step in steps {
+    for (team, step) in steps {
+      hooks = sets[team]
+      registrations = teams[team]
       if step is :report(release, stage, verdict, analysis) {
         expect hooks.report(release.text, stage.text, verdict, analysis.id)
           == model.report(release, stage, verdict, analysis, registrations)
@@ -196,7 +202,7 @@ test "the package agrees with a plain list" (registrations: Registrations, steps
         Clock.advance(1s * seconds)
         model.now += seconds
         hooks.run_due()
-        model.run()
+        model.run(team, registrations)
       }
 
       expect_agreement(model)
