@@ -5,7 +5,7 @@
 - **Should the queue survive a restart?** SPEC.md doesn't ask for that, so the queue is in memory. A restarted program has forgotten its actions and its refusals until the verdicts are reported again.
 - **May an operator clear an abandoned rollback?** SPEC.md gives no way, so there is none, and that release stays refused.
 - **Should a canceled runner use up an attempt?** It does, since the action may have had its effect and SPEC.md caps the attempts. So a runner that's canceled often can abandon a sound rollback, and its release stays refused.
-- **May different sets of hooks share a queue?** The package expects them to be the same. If they aren't, the first set to report a verdict decides its actions, so another set's rollback may never be queued. And a runner that lacks a hook uses up that action's attempts. The queue could instead refuse hooks that differ from the first that it saw.
+- **May different sets of hooks share a queue?** They may, but the first set to report a verdict decides its actions, so another set's rollback may never be queued. The queue could instead refuse hooks that differ from the first that it saw.
 - **Should a promotion hold off new verdicts?** `check_promotion` only answers for that moment, so a verdict that arrives during the promotion doesn't stop it.
 
 ## Rules that must always hold
@@ -13,8 +13,9 @@
 2. A verdict with a given id queues each of its actions once, however often it's reported, and a new id always queues them afresh.
 3. An action is never attempted more often than its limit allows, nor again once it has succeeded.
 4. Each retry waits at least as long as the one before.
-5. No action is lost: each one is attempted when it's due, until it succeeds or runs out of attempts.
+5. No action is lost: each one is attempted when it's due, by a runner that has its hook, until it succeeds or runs out of attempts.
 6. An abandoned action stays listed, with its last error.
+7. An action's attempts are only used by a runner that has its hook, which is one with the same verdict, name and kind.
 
 ## Other rules
 - Two reports are the same verdict only if their release, stage, verdict and analysis id all match. Names and ids are compared exactly.
@@ -23,9 +24,10 @@
 - A release that has had no verdict may be promoted. A pause or an announcement never refuses one.
 - An action that's registered after a verdict was reported isn't queued for it, even by a repeat.
 - A verdict's actions need different names, and `announce` names its action after the channel.
-- Actions start in the order they come due, and then in the order they were registered and queued. None waits for another to end.
+- A runner's actions start in the order they come due, and then in the order they were registered and queued. None waits for another to end.
 - A delay is counted from the end of the failed attempt, on the monotonic clock, and has no jitter.
 - An attempt's time limit applies to every kind of action. It's 10 minutes, unless the action was registered with another or with none.
 - An attempt has failed if it panics, or if a timeout or a cancel interrupts it, even if the action then returns normally. That counts toward the limit. A panic's message is logged, and isn't kept as the last error.
-- A queued action only runs a hook with its own verdict, name and kind. If the hooks that run the queue have no such hook, that attempt fails.
+- A runner leaves an action that it has no hook for exactly as it is, and isn't delayed or kept busy by it. That action stays listed, and if it's a rollback, still refuses promotion.
+- An action keeps the `Retry` that it was queued with, whichever set of hooks runs it.
 - Finished actions stay listed too, so memory grows with the number of verdicts.

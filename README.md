@@ -48,12 +48,14 @@ demo/main.stet also runs the actions in the background and provides a channel. T
 | `hooks.on(verdict, kind, name, retry, run)` | Registers a `:rollback`, a `:pause` or an `:announcement`. `retry` is optional. |
 | `hooks.announce(verdict, channel, retry)` | Registers an announcement that's posted through the `Channel` port, which you provide. |
 | `hooks.report(release, stage, verdict, analysis_id)` | Queues the verdict's actions. It returns `:accepted`, or `:duplicate` if all four match an earlier report. `analysis_id` is optional. |
-| `hooks.run_due()` | Makes one attempt at each action that's due, and waits for them. |
-| `hooks.run_until_canceled()` | Runs actions as they come due. Give it a task of its own. |
+| `hooks.run_due()` | Makes one attempt at each of these hooks' actions that's due, and waits for them. |
+| `hooks.run_until_canceled()` | Runs these hooks' actions as they come due. Give it a task of its own. |
 | `check_promotion(release)` | Fails with the rollbacks that hold the release back. Call it just before each promotion. |
 | `actions()`, `actions_of(release)` | List each action's state, attempts, time to its next attempt and last error. A `Status` can be printed or encoded as JSON. |
 
-By default an action gets 5 attempts of up to 10 minutes each, and its delay starts at 1 s and doubles. Set `attempt_timeout` to another limit, or to `forever` for none. An attempt that timed out may still have worked, so make your actions safe to repeat, or send `attempt.key()` as an idempotency key. Tasks and cores can share one `Queue`, if each core registers the same hooks.
+By default an action gets 5 attempts of up to 10 minutes each, and its delay starts at 1 s and doubles. Set `attempt_timeout` to another limit, or to `forever` for none. An attempt that timed out may still have worked, so make your actions safe to repeat, or send `attempt.key()` as an idempotency key.
+
+Tasks, cores and different sets of hooks can share one `Queue`. A runner only takes the actions for which it has a hook of the same verdict, name and kind. Any other waits, untouched, for a runner that has one, and if it's a rollback its release stays refused.
 
 - If you call `run_due` in a loop, give every action a short `attempt_timeout`. One that hangs keeps the call from returning until it times out, and meanwhile no retry or new rollback starts. `run_until_canceled` doesn't have this problem.
 - A timeout only interrupts waits. An action that computes without waiting runs to its end, and holds up the others on its core.
@@ -92,7 +94,8 @@ These are proved of the queue, which keeps the records and makes each decision:
 - A new verdict queues one action for each that it's given, and a repeated one changes nothing. A verdict only counts as a repeat if that same one was reported before, with the same id.
 - It never starts an action more often than its limit, before it's due, or after it has succeeded or been abandoned.
 - The first retry is due after `first_delay`. Each later delay is twice the one before, up to `max_delay`, so it's never shorter.
-- Asked for work, it starts an action whenever one is due, and passes none over for one that came due later.
+- Asked for work by a runner, it only starts an action of that runner's hooks, and changes no other. It starts one whenever one is due, and passes none of them over for one that came due later.
+- The time that it tells a runner to sleep until is when the first of that runner's own actions is due.
 - An action is done only once an attempt has been recorded as a success, and abandoned only once its attempts are used up. It stays listed, with its last error.
 - Each field of a `Status` is true to its action. The full list has every action in order, and a release's list has all of its actions and no others.
 
@@ -101,10 +104,11 @@ These are proved of the calls around the queue:
 - `on` and `announce` register the verdict, kind, name and retry that they're given, and fail exactly when that verdict already has the name.
 - `report` gives the queue the release, stage, verdict and id unchanged, except that an empty id becomes none, with just that verdict's actions. It, `check_promotion`, `actions` and `actions_of` return the queue's own answer.
 - An attempt calls at most one hook, which is the one with its verdict, name and kind, and tells it the right release, stage, id and number. It's only recorded as a success if that hook reported one.
+- Both runners give the queue the verdict, name and kind of each of their hooks, and of no others.
 - One call of `run_due` only starts what was due at a single reading of the clock.
 - An announcement only posts to its own channel, and a post fails unless the channel says that it was posted.
 
-No index, sum or lookup in the package can panic, apart from one explicit check that a finished attempt came from the same queue.
+No index, sum or lookup in the package can panic, apart from explicit checks that a finished attempt came from the same queue, and that a runner has the hook for an action that the queue gave it.
 
 ### Where the proofs stop
 
@@ -116,7 +120,7 @@ No index, sum or lookup in the package can panic, apart from one explicit check 
 ### What's only tested
 
 - That a hook runs your closure, or makes its post, once for each attempt, that a success is recorded as one, and that a failure, a panic, a timeout or a cancel is recorded as a failed attempt.
-- That the runners keep asking for work and wake on time, and that a runner starts an action while others hang in a wait. That's tried with 10,000 of them.
+- That the runners keep asking for work, wake on time and otherwise stay idle, and that a runner starts an action while others hang in a wait. That's tried with 10,000 of them.
 - Sharing a queue among tasks and cores.
 - The order of actions that are due together, and the order in a refusal or a release's list, where none is repeated.
 - That `Attempt.key` tells actions apart, the JSON of a `Status`, the wording of messages, and the fakes.

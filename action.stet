@@ -21,6 +21,9 @@ internal data Report {
 // What was registered for a verdict, apart from the code to run.
 internal data Plan { name: Text, kind: Kind, retry: Retry }
 
+// What a hook has to match in order to run an action.
+internal data HookKey { verdict: Verdict, name: Text, kind: Kind }
+
 internal type Outcome = success | failure(Text)
 
 // A waiting action holds the time when its next attempt is due.
@@ -64,6 +67,10 @@ internal fn Action.new(take report: Report, take plan: Plan, now: MonotonicTime)
   claim result.progress == :waiting(now) and result.attempts == 0 and result.delay == 0s
 
   Action { report, plan, progress: :waiting(now) }
+}
+
+internal fn Action.hook_key(self) -> HookKey {
+  HookKey { verdict: @report.verdict, name: @plan.name, kind: @plan.kind }
 }
 
 internal fn Action.blocks_promotion(self) -> Bool {

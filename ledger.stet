@@ -3,7 +3,7 @@
 
 import idmap { Groups, Id, IdMap, NamedIdMap }
 import tasks { Notify }
-import ./action { Action, Outcome, Plan, Report }
+import ./action { Action, HookKey, Outcome, Plan, Report }
 import ./status { Status, status_of }
 
 // Says whether a verdict was new. If it was a duplicate, nothing has been queued.
@@ -32,7 +32,7 @@ internal port type Ledger {
   releases: NamedIdMap<Text, Release> = NamedIdMap.new(),
   actions: IdMap<Action> = IdMap.new(),
   links: Groups<Release, Action> = Groups.new(),
-  schedule: Heap<Appointment> = Heap(),
+  schedules: Map<HookKey, Heap<Appointment>> = Map(),
   scheduled: Notify,
 }
   claim @links.joins(@releases.by_id, @actions)
@@ -51,18 +51,24 @@ internal port type Ledger {
     if @releases.find(name) is some(id) { @releases.at(id).name == name }
   }
 
-  // The schedule has exactly one appointment for each waiting action, and the earliest is on top.
-  claim every appointment in @schedule.items() {
-    @actions.get(appointment.id) is some(action) and action.progress == :waiting(appointment.due)
+  // Each hook has its own schedule, so a runner never has to look past actions that it can't run.
+  // That has exactly one appointment for each of its waiting actions, and the earliest is on top.
+  claim every key, schedule in @schedules {
+    every appointment in schedule.items() {
+      @actions.get(appointment.id) is some(action)
+        and action.progress == :waiting(appointment.due)
+        and action.hook_key() == key
+    }
   }
 
   claim every id: Id<Action> {
     if @actions.get(id) is some(action) and action.progress is :waiting(due) {
-      @schedule.items().count(each => each == Appointment { due, id }) == 1
+      @schedules.get(action.hook_key()) is some(schedule)
+        and schedule.items().count(each => each == Appointment { due, id }) == 1
     }
   }
 
-  claim is_heap(@schedule.items(), is_earlier)
+  claim every _, schedule in @schedules { is_heap(schedule.items(), is_earlier) }
 
   // No verdict or action is forgotten, and an action only changes as its own rules allow.
   claim every method {
@@ -107,7 +113,8 @@ internal fn Ledger.record(edit self, report: Report, plans: [Plan], now: Monoton
   for plan in plans {
     id = @actions.add(Action(report, plan, now))
     @links.put(release, id)
-    @schedule.push(Appointment { due: now, id }, is_earlier)
+    @schedules.get_or_insert(@actions.at(id).hook_key(), Heap())
+      .push(Appointment { due: now, id }, is_earlier)
   }
 
   @scheduled.wake_all()
@@ -117,23 +124,72 @@ internal fn Ledger.record(edit self, report: Report, plans: [Plan], now: Monoton
 // This is woken whenever an attempt is scheduled.
 internal fn Ledger.on_scheduled(self) -> Notify { @scheduled }
 
-// A runner sleeps until this time, so no attempt may be due before it.
-internal fn Ledger.next_due(self) -> MonotonicTime? {
+// Says when an action is due, if it's waiting for one of these hooks.
+spec fn Ledger.due_for(self, keys: [HookKey], id: Id<Action>) -> MonotonicTime? {
+  action = try @actions.get(id)
+  if action.progress is :waiting(due) and keys.has(action.hook_key()) { due } else { none }
+}
+
+// A runner with these hooks sleeps until this time, so none of its attempts may be due before it.
+// It's the time of one of them, so that an overdue action of another runner can't keep it awake.
+internal fn Ledger.next_due(self, keys: [HookKey]) -> MonotonicTime? {
   claim every id: Id<Action> {
-    if @actions.get(id)?.progress is some(:waiting(due)) { result is some(time) and time <= due }
+    if @due_for(keys, id) is some(due) { result is some(time) and time <= due }
   }
 
   claim if result is some(time) {
-    any id: Id<Action> { @actions.get(id)?.progress == :waiting(time) }
+    any id: Id<Action> { @due_for(keys, id) == time }
   }
 
-  @schedule.peek()?.due
+  @first_appointment(keys)?.due
 }
 
-// Starts the attempt that has been due for longest, if any is due.
-internal fn Ledger.start_next(edit self, now: MonotonicTime) -> Started? {
+// Finds the earliest appointment of these hooks, by comparing the tops of their schedules.
+fn Ledger.first_appointment(self, keys: [HookKey]) -> Appointment? {
+  claim if result is some(first) { @is_on_top(keys, first) }
+  claim every key in keys {
+    if @top_of(key) is some(top) { result is some(first) and not is_earlier(top, first) }
+  }
+
+  var first: Appointment? = none
+  for at, key in keys {
+    invariant if first is some(earliest) { @is_on_top(keys, earliest) }
+    invariant every seen in keys[..at] {
+      if @top_of(seen) is some(top) { first is some(earliest) and not is_earlier(top, earliest) }
+    }
+
+    top = @top_of(key) else continue
+    if first is some(earlier) and is_earlier(earlier, top) { continue }
+    first = top
+  }
+
+  first
+}
+
+fn Ledger.top_of(self, key: HookKey) -> Appointment? {
+  claim every id: Id<Action> {
+    if @actions.get(id) is some(action)
+        and action.hook_key() == key
+        and action.progress is :waiting(due) {
+      result is some(top) and top.due <= due
+    }
+  }
+
+  try (try @schedules.get(key)).peek()
+}
+
+// Says that an appointment is for one of these hooks, and is the next in that hook's schedule.
+spec fn Ledger.is_on_top(self, keys: [HookKey], appointment: Appointment) -> Bool {
+  @actions.get(appointment.id) is some(action)
+    and keys.has(action.hook_key())
+    and action.progress == :waiting(appointment.due)
+    and @top_of(action.hook_key()) == appointment
+}
+
+// Starts the attempt that has been due for longest among those of these hooks, if any is due.
+internal fn Ledger.start_next(edit self, keys: [HookKey], now: MonotonicTime) -> Started? {
   claim (result is none) == every id: Id<Action> {
-    if (old @actions).get(id)?.progress is some(:waiting(due)) { due > now }
+    if (old self).due_for(keys, id) is some(due) { due > now }
   }
 
   claim if result is some(started) {
@@ -145,10 +201,16 @@ internal fn Ledger.start_next(edit self, now: MonotonicTime) -> Started? {
       and @actions.get(started.id) == started.action
   }
 
-  // No action is passed over for one that came due later.
+  // An action's attempts are only used by a runner that has its hook.
+  claim if result is some(started) {
+    Action { report, plan, .. } = started.action
+    keys.has(HookKey { verdict: report.verdict, name: plan.name, kind: plan.kind })
+  }
+
+  // None of their actions is passed over for one that came due later.
   claim if result is some(started) and (old @actions).at(started.id).progress is :waiting(chosen) {
     every id: Id<Action> {
-      if (old @actions).get(id)?.progress is some(:waiting(due)) { chosen <= due }
+      if (old self).due_for(keys, id) is some(due) { chosen <= due }
     }
   }
 
@@ -156,9 +218,10 @@ internal fn Ledger.start_next(edit self, now: MonotonicTime) -> Started? {
     result?.id == id or @actions.get(id) == (old @actions).get(id)
   }
 
-  if try @next_due() > now { return none }
-  id = (try @schedule.pop(is_earlier)).id
+  Appointment { due, id } = try @first_appointment(keys)
+  if due > now { return none }
   edit action = @actions.at(id)
+  @schedules[action.hook_key()].pop(is_earlier)
   action.start()
   Started { id, action }
 }
@@ -197,7 +260,7 @@ internal fn Ledger.finish(
   if action.progress is not :running or action.attempts != attempt { return }
   action.finish(outcome, now)
   if action.progress is :waiting(due) {
-    @schedule.push(Appointment { due, id }, is_earlier)
+    @schedules.get_or_insert(action.hook_key(), Heap()).push(Appointment { due, id }, is_earlier)
     @scheduled.wake_all()
   }
 }

@@ -7,6 +7,10 @@ fn plan(kind: Kind, max_attempts: Int = 2) -> Plan {
   Plan { name: kind.name, kind, retry: Retry { max_attempts } }
 }
 
+// The hooks of a runner that can run every such plan.
+const keys: List<HookKey> =
+  Verdict.all.flat_map(verdict => Kind.all.map(kind => HookKey { verdict, name: kind.name, kind }))
+
 fn report(release: Str, stage: Str = "10%", verdict: Verdict = :failed) -> Report {
   Report { release, stage, verdict }
 }
@@ -32,7 +36,7 @@ test "another release, stage or verdict isn't a duplicate" {
 
 // Makes the next attempt, which has to be due, and returns its action's kind.
 fn Ledger.attempt(edit self, now: MonotonicTime, outcome: Outcome) -> Kind {
-  started = @start_next(now) else panic("an attempt is due")
+  started = @start_next(keys, now) else panic("an attempt is due")
   @finish(started.id, started.action.attempts, outcome, now)
   started.action.plan.kind
 }
@@ -42,29 +46,29 @@ test "actions that are due together start in the order they were queued" {
   kinds: List<Kind> = [:pause, :announcement, :rollback, :announcement, :pause]
   _ = ledger.record(report("api"), kinds.map(kind => plan(kind)), start)
   expect kinds.map(_ => ledger.attempt(start, :success)) == kinds
-  expect ledger.next_due() is none
+  expect ledger.next_due(keys) is none
 }
 
 test "a retry starts when it's due, and not after its limit" {
   var ledger = Ledger(Notify.new())
   _ = ledger.record(report("api"), [plan(:rollback, max_attempts: 2)], start)
   _ = ledger.attempt(start, :failure("busy"))
-  expect ledger.next_due() == start + 1s and ledger.start_next(start + 1s - 1us) is none
+  expect ledger.next_due(keys) == start + 1s and ledger.start_next(keys, start + 1s - 1us) is none
 
   _ = ledger.attempt(start + 1s, :failure("down"))
-  expect ledger.start_next(MonotonicTime.distant_future()) is none
+  expect ledger.start_next(keys, MonotonicTime.distant_future()) is none
   expect ledger.statuses(start) is [Status { state: :abandoned, last_error: some("down"), .. }]
 }
 
 test "a second outcome for an attempt is ignored, even while the next one runs" {
   var ledger = Ledger(Notify.new())
   _ = ledger.record(report("api"), [plan(:rollback)], start)
-  id = ledger.start_next(start)?.id else panic("an attempt is due")
+  id = ledger.start_next(keys, start)?.id else panic("an attempt is due")
   ledger.finish(id, 1, :failure("busy"), start)
   ledger.finish(id, 1, :success, start)
   expect ledger.statuses(start)[0].state is :retrying
 
-  _ = ledger.start_next(start + 1s)
+  _ = ledger.start_next(keys, start + 1s)
   ledger.finish(id, 1, :success, start + 1s)
   expect ledger.statuses(start)[0].state is :running
 }
@@ -80,7 +84,7 @@ test "a release is refused until each of its rollbacks has succeeded" {
   }
 
   _ = ledger.attempt(start, :success)
-  started = ledger.start_next(start + 1s) else panic("the retry is due")
+  started = ledger.start_next(keys, start + 1s) else panic("the retry is due")
   expect ledger.check_promotion("api", start) fails PromotionRefused {
     rollbacks: [Status { state: :running, .. }],
     ..,

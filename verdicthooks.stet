@@ -11,7 +11,7 @@ must only panic explicitly
 
 import idmap { Id }
 import tasks
-import ./action { Action, Outcome, Plan, Report }
+import ./action { Action, HookKey, Outcome, Plan, Report }
 import ./ledger { Ledger }
 import ./retry
 import ./status
@@ -80,11 +80,12 @@ spec fn Hooks.registered(self) -> [(Verdict, Plan)] {
   @hooks.map(hook => (hook.verdict, hook.plan))
 }
 
-spec fn Hooks.has_hook_for(self, action: Action) -> Bool {
-  @hooks.any(
-    hook => hook.is_for(action.report.verdict, action.plan.name)
-      and hook.plan.kind == action.plan.kind
-  )
+spec fn Hooks.has(self, verdict: Verdict, name: Str, kind: Kind) -> Bool {
+  @hooks.any(hook => hook.is_for(verdict, name) and hook.plan.kind == kind)
+}
+
+spec fn Hooks.has_exactly(self, keys: [HookKey]) -> Bool {
+  every key: HookKey { keys.has(key) == @has(key.verdict, key.name, key.kind) }
 }
 
 pub data NameTaken { verdict: Verdict, name: Text }
@@ -166,6 +167,12 @@ fn Hooks.find(self, verdict: Verdict, name: Str) -> read Hook? {
   @hooks.first_where(hook => hook.verdict == verdict and hook.plan.name == name)
 }
 
+fn Hooks.keys(self) -> List<HookKey> {
+  claim @has_exactly(result)
+
+  @hooks.map(hook => HookKey { verdict: hook.verdict, name: hook.plan.name, kind: hook.plan.kind })
+}
+
 // Queues the verdict's actions, without running them. If this stage of this release has already had
 // the same verdict with the same `analysis_id`, it does nothing. So give each analysis its own id,
 // or a second failure is taken for a repeat. An empty id is the same as none.
@@ -191,10 +198,10 @@ pub fn Hooks.report(
   Queue.record(report, plans, Clock.monotonic())
 }
 
-// Makes one attempt at each action that's due now, and returns when they have all ended. They run
-// side by side, but one that hangs keeps this from returning until it times out, and so holds up
-// the retries that your next call would make. Give each a short `attempt_timeout`, or use
-// `run_until_canceled`.
+// Makes one attempt at each action that's due now and has a hook here, and returns when they have
+// all ended. They run side by side, but one that hangs keeps this from returning until it times
+// out, and so holds up the retries that your next call would make. Give each a short
+// `attempt_timeout`, or use `run_until_canceled`.
 pub fn Hooks.run_due(self) uses Queue, Clock, tasks {
   claim Hooks.run_due_at.calls.size == 1
   claim never uses Queue.start_next except [Hooks.run_due_at]
@@ -205,43 +212,43 @@ pub fn Hooks.run_due(self) uses Queue, Clock, tasks {
 
 fn Hooks.run_due_at(self, now: MonotonicTime) {
   // A retry that comes due during the call is left for the next one.
-  claim before Queue.start_next(time) { time == now }
+  claim before Queue.start_next(_, time) { time == now }
   claim never uses Queue.finish except [Hooks.run, finish_as_stopped]
 
-  // An action's attempts are only used by a runner that has its hook.
-  claim every Queue.start_next(_) returned answer {
-    if answer is some(started) { @has_hook_for(started.action) }
-  }
+  // The queue only starts an action whose key it's given, so this uses no other runner's attempts.
+  claim before Queue.start_next(keys, _) { @has_exactly(keys) }
 
+  keys = @keys()
   tasks.workers(
     max_tasks: tasks.unlimited,
-    () => if start_next(now) is some(running) { :ok(running) } else { :done },
+    () => if start_next(keys, now) is some(running) { :ok(running) } else { :done },
     running => @run(running),
   )
 }
 
-// Runs each action as it comes due, until this task is canceled or reaches its deadline. Several
-// tasks or cores may call this at once, and each attempt goes to one of them.
+// Runs each action that has a hook here as it comes due, until this task is canceled or reaches its
+// deadline. Several tasks or cores may call this at once, and each attempt goes to one of them.
 pub fn Hooks.run_until_canceled(self) uses Queue, Clock, tasks {
   claim never uses Queue.finish except [Hooks.run, finish_as_stopped]
 
-  // An action's attempts are only used by a runner that has its hook.
-  claim every Queue.start_next(_) returned answer {
-    if answer is some(started) { @has_hook_for(started.action) }
-  }
+  // This neither uses another runner's attempts nor stays awake for them.
+  claim before Queue.start_next(keys, _) { @has_exactly(keys) }
+  claim before Queue.next_due(keys) { @has_exactly(keys) }
+
+  keys = @keys()
 
   // With any limit, enough announcements that hang would keep a rollback from starting.
-  tasks.workers(max_tasks: tasks.unlimited, wait_for_next, running => @run(running))
+  tasks.workers(max_tasks: tasks.unlimited, () => wait_for_next(keys), running => @run(running))
 }
 
-fn wait_for_next() -> tasks.Next<Running> {
-  claim before Queue.start_next(now) { Clock.monotonic returned now }
+fn wait_for_next(keys: [HookKey]) -> tasks.Next<Running> {
+  claim before Queue.start_next(_, now) { Clock.monotonic returned now }
 
-  if start_next(Clock.monotonic()) is some(running) { return :ok(running) }
+  if start_next(keys, Clock.monotonic()) is some(running) { return :ok(running) }
 
-  due = Queue.next_due()
+  due = Queue.next_due(keys)
   timeout = if due is some(time) { max(time - Clock.monotonic(), 0s) } else { forever }
-  _ = Queue.on_scheduled().wait_until(timeout, () => Queue.next_due() != due)
+  _ = Queue.on_scheduled().wait_until(timeout, () => Queue.next_due(keys) != due)
   if tasks.is_canceled() { :done } else { :not_yet }
 }
 
@@ -256,8 +263,8 @@ fn finish_as_stopped(id: Id<Action>, attempt: Int) {
   finish(id, attempt, :failure("the attempt panicked or was stopped"))
 }
 
-fn start_next(now: MonotonicTime) -> Running? {
-  claim before Queue.start_next(time) { time == now }
+fn start_next(keys: [HookKey], now: MonotonicTime) -> Running? {
+  claim before Queue.start_next(_, time) { time == now }
   claim Queue.start_next.calls.size <= 1
   claim every Queue.start_next(_) returned answer {
     if answer is some(started) {
@@ -270,7 +277,7 @@ fn start_next(now: MonotonicTime) -> Running? {
 
   // A canceled task starts nothing, since that would use up an attempt that couldn't work.
   if tasks.is_canceled() { return none }
-  started = try Queue.start_next(now)
+  started = try Queue.start_next(keys, now)
   Running { id: started.id, attempt: started.action.attempts, action: started.action }
 }
 
@@ -308,16 +315,14 @@ fn Hooks.attempt(self, action: Action) -> Outcome {
 
   // Whichever hooks queued the action, only one that's registered as a rollback can complete a
   // rollback, and traffic is never rolled back in place of a pause or an announcement.
-  claim if Hook.call called { @has_hook_for(action) }
+  claim if Hook.call called {
+    @has(action.report.verdict, action.plan.name, action.plan.kind)
+  }
 
   Report { release, stage, verdict, analysis_id } = action.report
   name = action.plan.name
-
-  // Another Hooks may have queued the action.
-  hook = @find(verdict, name) else return :failure("these hooks have no action with this name")
-  if hook.plan.kind != action.plan.kind {
-    return :failure("these hooks use this name for another kind of action")
-  }
+  hook = @find(verdict, name) else panic("a runner has a hook for each action that it starts")
+  if hook.plan.kind != action.plan.kind { panic("that hook is of the action's kind") }
 
   attempt = Attempt { release, stage, verdict, name, number: action.attempts, analysis_id }
   match tasks.within(action.plan.retry.attempt_timeout, () => hook.call(attempt)) {

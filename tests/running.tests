@@ -140,13 +140,13 @@ test "a runner that's canceled partway starts no more attempts" {
   expect actions().map(action => (action.state, action.attempts)) == [(:retrying, 1), (:queued, 0)]
 }
 
-test "hooks that lack a queued action fail its attempt" {
+test "hooks that lack a queued action leave it as it is" {
   runs.keeping(() => {
     hooks_with_rollback(Retry {}, first_success: 1).report("api", "10%", :failed)
     Hooks().run_due()
   })
 
-  expect actions()[0].last_error == "these hooks have no action with this name"
+  expect actions() is [Status { state: :queued, attempts: 0, last_error: none, .. }]
   expect check_promotion("api") fails PromotionRefused { .. }
 }
 
@@ -158,10 +158,9 @@ test "an announcement can't stand in for a rollback that has the same name" {
     var others = Hooks()
     others.on(:failed, :announcement, "roll back", _ => {})
     others.run_due()
-    expect actions()[0].last_error == "these hooks use this name for another kind of action"
+    expect actions() is [Status { state: :queued, attempts: 0, last_error: none, .. }]
     expect check_promotion("api") fails PromotionRefused { .. }
 
-    Clock.advance(1s)
     hooks.run_due()
   })
 
