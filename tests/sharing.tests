@@ -1,9 +1,13 @@
 // Different sets of hooks on one queue, on Stet's simulated time.
 
+import cores
+import error
 import runs
 import sim
 import tasks
-import verdicthooks { Attempt, Hooks, PromotionRefused, Queue, Status, actions, check_promotion }
+import verdicthooks {
+  Attempt, Hooks, Kind, PromotionRefused, Queue, Status, actions, check_promotion,
+}
 
 port Traffic {
   undo(attempt: Attempt)
@@ -52,4 +56,43 @@ test "a runner leaves a rollback that it has no hook for to a runner that has" {
 
   expect Traffic.undo.calls.map(call => call.args.attempt.number) == [1]
   expect check_promotion("api-2.4") succeeds
+}
+
+test "an overdue action of other hooks doesn't keep a runner busy" {
+  runs.keeping(() => {
+    hooks_with_undo().report("api-2.4", "10%", :failed)
+    others = hooks_with_announcement("say")
+    tasks.cancel_when(
+      () => {
+        _ = tasks.sleep(1s)
+
+        // A runner reads the clock each time that it looks for work.
+        readings = Clock.monotonic.calls.size
+        _ = tasks.sleep(1m)
+        expect readings > 0 and Clock.monotonic.calls.size == readings
+      },
+      () => others.run_until_canceled(),
+    )
+  })
+}
+
+test "cores with different hooks each make just their own attempts" {
+  simulate(only: [], () => {
+    _ = cores.map(Kind.all, kind => runs.keeping(() => {
+      var hooks = Hooks()
+      hooks.on(:failed, kind, "react", attempt => {
+        _ = tasks.sleep(1s)
+        if attempt.number < 3 { fail error.other("the {kind.name} is busy") }
+      })
+
+      hooks.report("api-2.4", "10%", :failed, kind.name)
+      tasks.limit_waits(1h, () => hooks.run_until_canceled())
+    }))
+  })
+
+  expect actions().size == 3
+  for action in actions() {
+    expect action.state is :done and action.attempts == 3
+    expect action.last_error == "the {action.kind.name} is busy"
+  }
 }
