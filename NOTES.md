@@ -1,12 +1,7 @@
 # Notes
 
 ## Open questions
-- **Does a rollback hold back other releases?** SPEC.md's summary says "every promotion is refused", and its details say "any rollback action for that release". The package follows the details: it refuses every promotion of that release, at any stage, and no other's. Otherwise one abandoned rollback would also block the release that fixes it.
-- **Should the queue survive a restart?** SPEC.md doesn't ask for that, so the queue is in memory. A restarted program has forgotten its actions and its refusals until the verdicts are reported again.
-- **May an operator clear an abandoned rollback?** SPEC.md gives no way, so there is none, and that release stays refused.
-- **Should a canceled runner use up an attempt?** It does, since the action may have had its effect and SPEC.md caps the attempts. So a runner that's canceled often can abandon a sound rollback, and its release stays refused.
-- **May different sets of hooks share a queue?** They may, but the first set to report a verdict decides its actions, so another set's rollback may never be queued. The queue could instead refuse hooks that differ from the first that it saw.
-- **Should a promotion hold off new verdicts?** `check_promotion` only answers for that moment, so a verdict that arrives during the promotion doesn't stop it.
+None.
 
 ## Rules that must always hold
 1. A release is never promoted while one of its rollbacks, under any analysis id, is unfinished or has failed for good, and nothing else holds it back.
@@ -20,6 +15,9 @@
 ## Other rules
 - Two reports are the same verdict only if their release, stage, verdict and analysis id all match. Names and ids are compared exactly.
 - An action's key ends with its analysis id, and its printed status and JSON give the id. Without an id they leave that part out. An announcement's wording never has it.
+- The first report of a verdict decides its actions, whichever hooks repeat it. So verdicts must be reported through hooks that have all of the actions.
+- A rollback holds back only its own release, at every stage.
+- A promotion check answers only for that moment.
 - A later verdict, even a pass, cancels no action and lifts no refusal.
 - A release that has had no verdict may be promoted. A pause or an announcement never refuses one.
 - An action that's registered after a verdict was reported isn't queued for it, even by a repeat.
@@ -27,7 +25,9 @@
 - A runner's actions start in the order they come due, and then in the order they were registered and queued. None waits for another to end.
 - A delay is counted from the end of the failed attempt, on the monotonic clock, and has no jitter.
 - An attempt's time limit applies to every kind of action. It's 10 minutes, unless the action was registered with another or with none.
-- An attempt has failed if it panics, or if a timeout or a cancel interrupts it, even if the action then returns normally. That counts toward the limit. A panic's message is logged, and isn't kept as the last error.
+- An attempt has failed if it panics, or if a timeout or a cancel interrupts it, even if the action then returns normally. That counts toward the limit, even after a cancel, since it may have had its effect. A panic's message is logged, and isn't kept as the last error.
 - A runner leaves an action that it has no hook for exactly as it is, and isn't delayed or kept busy by it. That action stays listed, and if it's a rollback, still refuses promotion.
 - An action keeps the `Retry` that it was queued with, whichever set of hooks runs it.
+- For now an abandoned rollback can't be cleared, so its release stays refused.
+- For now the queue stays in memory, so a restart forgets its actions and refusals.
 - Finished actions stay listed too, so memory grows with the number of verdicts.

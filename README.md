@@ -2,7 +2,7 @@
 
 A Stet package for staged rollouts. You register rollback, pause and announcement actions for each canary verdict (`:pass`, `:degraded` or `:failed`). It queues them when a verdict arrives, runs them later with retries, and refuses to promote a release while any of its rollbacks is unfinished or has been abandoned.
 
-The queue is in memory, so **a restart forgets its actions and refusals** until you report the verdicts again.
+For now the queue is in memory, so **a restart forgets its actions and refusals** until you report the verdicts again.
 
 ## Using it
 
@@ -57,9 +57,15 @@ By default an action gets 5 attempts of up to 10 minutes each, and its delay sta
 
 Tasks, cores and different sets of hooks can share one `Queue`. A runner only takes the actions for which it has a hook of the same verdict, name and kind. Any other waits, untouched, for a runner that has one, and if it's a rollback its release stays refused.
 
+### Limits
+
+- A rollback holds back only its own release. Any other may still be promoted.
+- `check_promotion` answers only for that moment. A verdict that arrives during the promotion doesn't stop it.
+- For now an abandoned rollback can't be cleared. Its release stays refused, even if a later analysis passes or its rollback succeeds.
+- The first report of a verdict decides its actions, whichever hooks repeat it. So **report verdicts through hooks that have all of the actions**, or another set's rollback is never queued.
 - If you call `run_due` in a loop, give every action a short `attempt_timeout`. One that hangs keeps the call from returning until it times out, and meanwhile no retry or new rollback starts. `run_until_canceled` doesn't have this problem.
 - A timeout only interrupts waits. An action that computes without waiting runs to its end, and holds up the others on its core.
-- Canceling a runner fails the attempts that it's making, and they count toward their limits. So don't run one under a short deadline.
+- Canceling a runner fails the attempts that it's making, and they count toward their limits, since they may have had their effect. So don't run one under a short deadline.
 
 ## Testing your hooks
 
@@ -114,18 +120,19 @@ No index, sum or lookup in the package can panic, apart from explicit checks tha
 
 - Each is about one call. They assume that std keeps its own claims, and that the lock gives one caller at a time the queue. Those about the calls around the queue leave out what your actions and providers do, such as calling the package again.
 - The proofs about `on` cover the closures that this project passes to it. None of them looks inside a closure, or shows that the cleanup after a panic runs.
-- If two sets of hooks share a queue, nothing checks that they register the same actions, or that hooks with the same verdict, name and kind do the same thing.
+- If two sets of hooks share a queue, nothing checks that the one that reports has all of the actions, that each action has a runner, or that hooks with the same verdict, name and kind do the same thing.
 - Nothing makes you call `check_promotion`, or keeps a new verdict from arriving just after it has answered.
 
 ### What's only tested
 
 - That a hook runs your closure, or makes its post, once for each attempt, that a success is recorded as one, and that a failure, a panic, a timeout or a cancel is recorded as a failed attempt.
+- That an attempt's time limit applies to every kind of action, and is 10 minutes by default.
 - That the runners keep asking for work, wake on time and otherwise stay idle, and that a runner starts an action while others hang in a wait. That's tried with 10,000 of them.
 - Sharing a queue among tasks and cores.
 - The order of actions that are due together, and the order in a refusal or a release's list, where none is repeated.
 - That `Attempt.key` tells actions apart, the JSON of a `Status`, the wording of messages, and the fakes.
 
-The tests include comparisons with a plain model of SPEC.md, and with a worked-out timeline of every attempt on up to three cores.
+The tests include comparisons with a plain model of two sets of hooks on one queue, and with a worked-out timeline of every attempt on up to three cores.
 
 ### What's checked at run time
 

@@ -1,4 +1,5 @@
-// Compares the package with a plain list, written from SPEC.md, through generated steps.
+// Compares the package with a plain list, written from SPEC.md and NOTES.md, through generated
+// steps.
 
 import error
 import runs

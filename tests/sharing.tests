@@ -58,6 +58,15 @@ test "a runner leaves a rollback that it has no hook for to a runner that has" {
   expect check_promotion("api-2.4") succeeds
 }
 
+test "the first report of a verdict decides its actions, whichever hooks repeat it" {
+  runs.keeping(() => {
+    expect hooks_with_announcement("say").report("api-2.4", "10%", :failed, "run-1") == :accepted
+    expect hooks_with_undo().report("api-2.4", "10%", :failed, "run-1") == :duplicate
+  })
+
+  expect actions().map(action => action.name) == ["say"]
+}
+
 test "an overdue action of other hooks doesn't keep a runner busy" {
   runs.keeping(() => {
     hooks_with_undo().report("api-2.4", "10%", :failed)
