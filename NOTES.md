@@ -11,6 +11,9 @@ None.
 5. No action is lost: each one is attempted when it's due, by a runner that has its hook, until it succeeds or runs out of attempts.
 6. An abandoned action stays listed, with its last error.
 7. An action's attempts are only used by a runner that has its hook, which is one with the same verdict, name and kind.
+8. A crash takes back nothing that a saved queue has answered or shown: no accepted verdict, counted attempt or outcome.
+9. A restart of a saved queue never lets a refused release through before its rollbacks have succeeded.
+10. However many restarts there are, no action of a saved queue is attempted past its limit, or again once it's been listed as done.
 
 ## Other rules
 - Two reports are the same verdict only if their release, stage, verdict and analysis id all match. Names and ids are compared exactly.
@@ -29,5 +32,18 @@ None.
 - A runner leaves an action that it has no hook for exactly as it is, and isn't delayed or kept busy by it. That action stays listed, and if it's a rollback, still refuses promotion.
 - An action keeps the `Retry` that it was queued with, whichever set of hooks runs it.
 - For now an abandoned rollback can't be cleared, so its release stays refused.
-- For now the queue stays in memory, so a restart forgets its actions and refusals.
+- A queue in memory writes no files, so a restart forgets its actions and refusals.
 - Finished actions stay listed too, so memory grows with the number of verdicts.
+
+### A saved queue
+- Opening restores every accepted verdict, even one that queued nothing, and every action, in order, with its state, attempts, latest delay, last error and `Retry`. Hooks aren't saved, and lists and promotion checks don't need them.
+- A report is answered once its verdict and all of its actions are saved, as one change. An attempt is saved as counted before its hook is called, and an outcome before it's listed or lifts a refusal.
+- An attempt that was running when the program died has failed, with "the program stopped during the attempt". It counts once toward the limit, and its next delay is counted from the opening that finds it.
+- The time that the program was down is the time of day at the opening less that of the last save. It counts toward every delay, and what came due meanwhile keeps its order. If it's negative, it counts as none, and delays go on from that opening.
+- While the queue is open, setting the clock moves nothing.
+- While the disk refuses writes, a new report fails with the reason and queues nothing, and no attempt is made or counted. A repeat is still answered as a duplicate, and lists and promotion checks go on.
+- An attempt whose outcome can't be saved stays listed as running. Any runner saves that outcome later, even one without its hook, and its delay is still counted from the attempt's end.
+- A runner logs why the disk refused, once until the reason changes or a write works. `run_due` returns, and a background runner tries again each second.
+- Opening fails, and loses nothing, if the folder is open elsewhere, or if what's saved is unreadable or damaged. Only a last change that looks half written is dropped. A change that's known to have been saved whole never counts as that.
+- A queue opens while the disk refuses writes, unless it's new or a crash left its last change in doubt. An interrupted attempt is then listed as running until its failure can be saved.
+- The time to save a change doesn't grow with the queue, and 100,000 actions open in a few seconds.
