@@ -1,0 +1,113 @@
+// A list of records in a folder, which one program at a time adds to. server/wal and io.Appender
+// would do this, but a package can only use them if it's trusted with all of its program's rights.
+//
+// The file "queue" has the records. The file "lock" keeps other programs out, and notes how much of
+// "queue" is confirmed, which means that a sync of it has succeeded. The note is written after that
+// sync and isn't synced itself, so it may be behind or unreadable, but is never ahead.
+
+import grants
+import io
+import system { Disk }
+import ./frames { Damaged }
+
+const records_name: Str = "queue"
+const lock_name: Str = "lock"
+
+// Why a saved queue couldn't be opened. `damaged` has the position of the damage in its file.
+pub type NotOpened = in_use | damaged(Int) | disk(io.Error)
+
+NotOpened is Shown {
+  fn text(self) -> Text {
+    match self {
+      :in_use => "the queue is in use: its folder is already open"
+      :damaged(at) => "the queue is damaged at byte {at} of its file \"{records_name}\""
+      :disk(error) => "the queue couldn't be opened: {error}"
+    }
+  }
+}
+
+internal unique type Journal {
+  lock: io.File,
+  file: io.File,
+  size: Size,             // This much of the file is confirmed.
+  may_have_excess: Bool,  // A crash or a failed write may have left more than that.
+}
+
+// Opens the journal in `folder`, and creates either if it's missing. Each record is passed to
+// `replay`, which says whether it made sense.
+internal fn open(take folder: grants.Writable, replay: fn([u8]) -> Bool) -> Journal
+    fails NotOpened {
+  lock_and_replay(edit folder, replay) catch failure {
+    match failure {
+      NotOpened(reason) => fail reason
+      Damaged(damage) => fail NotOpened.damaged(damage.at)
+      io.Error(error) => fail NotOpened.disk(error)
+    }
+  }
+}
+
+fn lock_and_replay(edit folder: grants.Writable, replay: fn([u8]) -> Bool) -> Journal {
+  folder.make_folders(".")
+  lock = folder.open(lock_name, :open_or_create, none)
+  match Disk.lock(lock.handle, 0, 1, :exclusive) {
+    :done => {}
+    :failed(:busy) => fail NotOpened.in_use
+    :failed(reason) => fail lock.error(reason)
+  }
+
+  confirmed = frames.checked_size_at(lock.read_all(), 0) else 0
+  contents = if confirmed == 0 and not folder.readable.exists(records_name) {
+    copy frames.signature.bytes
+  } else {
+    folder.readable.read(records_name)
+  }
+
+  size = frames.read(contents, confirmed, replay)
+
+  // Bytes whose sync failed still read back, but no later sync saves them. So a new copy is the
+  // only way to be sure of records that aren't confirmed.
+  if size > confirmed {
+    folder.save(records_name, contents[..size])
+    note_confirmed(lock, size)
+  }
+
+  Journal { lock, file: folder.open(records_name, :write, none), size, may_have_excess: true }
+}
+
+// Nothing is lost if this fails, since the next opening then makes a copy.
+fn note_confirmed(lock: io.File, size: Size) {
+  lock.write_at(0, frames.checked_size(size)) catch io.Error(_) {}
+}
+
+// Returns once the record would survive a power cut. It blocks and doesn't wait, so it can be
+// called with the queue's lock held, and works in a canceled task.
+internal fn Journal.append(edit self, record: [u8]) fails io.Error {
+  if @may_have_excess { @cut_excess() }
+
+  frame = frames.frame(record)
+  @write_and_sync(frame) catch error {
+    // Otherwise a restart could find a record that was refused. If this fails too, it's tried again
+    // before the next one.
+    @may_have_excess = true
+    @cut_excess() catch io.Error(_) {}
+    fail error
+  }
+
+  @size += frame.size
+  note_confirmed(@lock, @size)
+}
+
+fn Journal.write_and_sync(self, frame: [u8]) fails io.Error {
+  @file.write_at(@size, frame)
+  if Disk.sync(@file.handle, false) is :failed(reason) { fail @file.error(reason) }
+}
+
+// This also replaces the handle, which refuses everything else once a sync has failed.
+fn Journal.cut_excess(edit self) fails io.Error {
+  match take Disk.truncate_and_reopen(@file.handle, @size) {
+    :ok(handle) => @file = io.File.of(handle, records_name)
+    :failed(reason) => fail @file.error(reason)
+  }
+
+  @may_have_excess = false
+}
