@@ -2,12 +2,20 @@
 // since a verdict may be repeated at any time and an abandoned action has to stay listed.
 
 import idmap { Groups, Id, IdMap, NamedIdMap }
+import io
 import tasks { Notify }
 import ./action { Action, HookKey, Outcome, Plan, Report }
 import ./status { Status, status_of }
 
 // Says whether a verdict was new. If it was a duplicate, nothing has been queued.
 pub type Receipt = accepted | duplicate
+
+// The disk refused a new verdict. Nothing has been queued, so it can be reported again.
+pub data NotSaved { reason: io.Error }
+
+NotSaved is Shown {
+  fn text(self) -> Text { "the verdict couldn't be saved: {@reason}" }
+}
 
 // `rollbacks` lists each one that's unfinished or abandoned.
 pub data PromotionRefused { release: Text, rollbacks: List<Status> }
@@ -28,7 +36,7 @@ type Appointment { due: MonotonicTime, id: Id<Action> }
 internal data Started { id: Id<Action>, action: Action }
 
 internal port type Ledger {
-  reported: Set<Report> = Set(),
+  internal readonly reported: Set<Report> = Set(),
   releases: NamedIdMap<Text, Release> = NamedIdMap.new(),
   actions: IdMap<Action> = IdMap.new(),
   links: Groups<Release, Action> = Groups.new(),
@@ -94,15 +102,18 @@ internal fn Ledger.new(scheduled: Notify) -> Ledger {
   Ledger { scheduled }
 }
 
-// Queues an action for each plan, unless this verdict has been reported before.
-internal fn Ledger.record(edit self, report: Report, plans: [Plan], now: MonotonicTime) -> Receipt {
-  claim @reported.has(report) and (result is :duplicate) == (old @reported).has(report)
+// Queues an action for each plan, unless this verdict has been reported before. It lists
+// `NotSaved` because its signature is also the `Queue` port's, which a saved queue provides too.
+internal fn Ledger.record(edit self, report: Report, plans: [Plan], now: MonotonicTime) -> Receipt
+    fails NotSaved {
+  claim @reported.has(report)
+  claim succeeds and (result is :duplicate) == (old @reported).has(report)
   claim every other: Report {
     other == report or @reported.has(other) == (old @reported).has(other)
   }
 
-  claim if result is :duplicate { identical(self, old self) }
-  claim if result is :accepted {
+  claim if succeeds and result is :duplicate { identical(self, old self) }
+  claim if succeeds and result is :accepted {
     @actions.values == old @actions.values + plans.map(plan => Action(report, plan, now))
   }
 

@@ -9,11 +9,14 @@ pub module
 // A panic while the queue is being changed would end the whole program.
 must only panic explicitly
 
+import grants
 import idmap { Id }
 import tasks
 import ./action { Action, HookKey, Outcome, Plan, Report }
+import ./journal
 import ./ledger { Ledger }
 import ./retry
+import ./saved_queue { SavedQueue }
 import ./status
 
 pub type Retry = retry.Retry
@@ -24,11 +27,21 @@ pub type State = status.State
 pub type Status = status.Status
 pub type Receipt = ledger.Receipt
 pub type PromotionRefused = ledger.PromotionRefused
+pub type NotSaved = ledger.NotSaved
+pub type NotOpened = journal.NotOpened
 
-// Provide this once, around everything that uses the package: `with Queue = new_queue() { … }`.
+// Provide this once, around everything that uses the package, from `open_queue` or `new_queue`.
 pub locked port Queue = Ledger
 
+// Returns a queue that's only in memory, so a restart forgets it.
 pub fn new_queue() -> Ledger uses tasks { Ledger(tasks.Notify.new()) }
+
+// Opens the queue that's saved in `folder`, which is created if it's missing. Nothing else can open
+// it until this one's `with` ends. Hooks aren't saved, so register them again.
+pub fn open_queue(take folder: grants.Writable) -> SavedQueue fails NotOpened
+    uses files, Clock, tasks {
+  saved_queue.open(folder)
+}
 
 // What an action is told each time that it runs. `number` is 1 the first time.
 pub data Attempt {
@@ -175,15 +188,18 @@ fn Hooks.keys(self) -> List<HookKey> {
 
 // Queues the verdict's actions, without running them. If this stage of this release has already had
 // the same verdict with the same `analysis_id`, it does nothing. So give each analysis its own id,
-// or a second failure is taken for a repeat. An empty id is the same as none.
+// or a second failure is taken for a repeat. An empty id is the same as none. It only fails if a
+// saved queue's disk refuses the verdict.
 pub fn Hooks.report(
   self,
   release: Str,
   stage: Str,
   verdict: Verdict,
   analysis_id: Str? = none,
-) -> ignorable Receipt uses Queue, Clock {
-  claim Queue.record.calls.size == 1 and Queue.record returned result
+) -> ignorable Receipt fails NotSaved uses Queue, Clock {
+  claim Queue.record.calls.size == 1
+  claim if succeeds { Queue.record returned result }
+  claim if fails refusal { Queue.record failed refusal }
   claim before Queue.record(report, plans, now) {
     report.release == release
       and report.stage == stage

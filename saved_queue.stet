@@ -1,0 +1,109 @@
+// A queue that outlasts its program. It saves each change before it makes it to a ledger, and
+// opening makes the same changes again. So a change to the ledger's rules also changes what an old
+// folder restores.
+//
+// Monotonic times mean nothing to another run, so this ledger is given times from the queue's own
+// clock. That starts at `origin` when the folder is made, and never goes back.
+
+import bytes { Bytes }
+import grants
+import idmap { Id }
+import io
+import tasks { Notify }
+import ./action { Action, HookKey, Outcome, Plan, Report }
+import ./journal { Journal, NotOpened }
+import ./ledger { Ledger, NotSaved, PromotionRefused, Receipt, Started }
+import ./status { Status }
+import ./verdicthooks { Queue }
+
+const origin = MonotonicTime.distant_past()
+
+// One of the journal's records, which is saved whole or not at all. Each Duration in it is a time
+// on the queue's clock, and `saved_at` is no earlier than the others.
+data Entry is Bytes { saved_at: Duration, changes: List<Change> }
+
+type Change = reported(Reporting)
+
+data Reporting { report: Report, plans: List<Plan>, at: Duration }
+
+internal locked type SavedQueue {
+  ledger: Ledger,
+  journal: Journal,
+  opened: MonotonicTime,
+  age_when_opened: Duration,
+}
+
+internal fn open(take folder: grants.Writable) -> SavedQueue fails NotOpened {
+  var ledger = Ledger(Notify.new()), age = 0s
+  file = journal.open(folder, record => {
+    entry = bytes.try_decode<Entry>(record) else return false
+    age = entry.saved_at
+    for change in entry.changes {
+      if not replay(edit ledger, change) { return false }
+    }
+
+    true
+  })
+
+  SavedQueue { ledger, journal: file, opened: Clock.monotonic(), age_when_opened: age }
+}
+
+// Returns false if the change couldn't have been made to this ledger.
+fn replay(edit ledger: Ledger, change: Change) -> Bool {
+  match change {
+    :reported(Reporting { report, plans, at }) =>
+      (ledger.record(report, plans, origin + at) catch NotSaved(_) { return false }) is :accepted
+  }
+}
+
+// Converts a reading of the monotonic clock to the queue's clock.
+fn SavedQueue.queue_time(self, time: MonotonicTime) -> MonotonicTime {
+  origin + (@age_when_opened + (time - @opened))
+}
+
+fn SavedQueue.monotonic_time(self, time: MonotonicTime) -> MonotonicTime {
+  @opened + ((time - origin) - @age_when_opened)
+}
+
+fn SavedQueue.save(edit self, take changes: List<Change>) fails io.Error {
+  entry = Entry { saved_at: @queue_time(Clock.monotonic()) - origin, changes }
+  @journal.append(bytes.encode(entry))
+}
+
+pub SavedQueue is Queue {
+  fn record(edit self, report: Report, plans: [Plan], now: MonotonicTime) -> Receipt
+      fails NotSaved {
+    if @ledger.reported.has(report) { return :duplicate }
+
+    time = @queue_time(now)
+    @save([:reported(Reporting { report, plans, at: time - origin })]) catch reason {
+      fail NotSaved { reason }
+    }
+
+    @ledger.record(report, plans, time)
+  }
+
+  fn on_scheduled(self) -> Notify { @ledger.on_scheduled() }
+
+  fn next_due(self, keys: [HookKey]) -> MonotonicTime? {
+    @ledger.next_due(keys).map(due => @monotonic_time(due))
+  }
+
+  fn start_next(edit self, keys: [HookKey], now: MonotonicTime) -> Started? {
+    @ledger.start_next(keys, @queue_time(now))
+  }
+
+  fn finish(edit self, id: Id<Action>, attempt: Int, outcome: Outcome, now: MonotonicTime) {
+    @ledger.finish(id, attempt, outcome, @queue_time(now))
+  }
+
+  fn check_promotion(self, release: Str, now: MonotonicTime) fails PromotionRefused {
+    @ledger.check_promotion(release, @queue_time(now))
+  }
+
+  fn statuses(self, now: MonotonicTime) -> List<Status> { @ledger.statuses(@queue_time(now)) }
+
+  fn statuses_of(self, release: Str, now: MonotonicTime) -> List<Status> {
+    @ledger.statuses_of(release, @queue_time(now))
+  }
+}
