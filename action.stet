@@ -77,6 +77,10 @@ internal fn Action.blocks_promotion(self) -> Bool {
   @plan.kind is :rollback and @progress is not :done
 }
 
+internal fn Action.is_making(self, attempt: Int) -> Bool {
+  @progress is :running and @attempts == attempt
+}
+
 // An attempt is counted as it starts, since one that's interrupted may still have had its effect.
 internal fn Action.start(edit self) {
   require @progress is :waiting(_)

@@ -38,7 +38,7 @@ internal data Started { id: Id<Action>, action: Action }
 internal port type Ledger {
   internal readonly reported: Set<Report> = Set(),
   releases: NamedIdMap<Text, Release> = NamedIdMap.new(),
-  actions: IdMap<Action> = IdMap.new(),
+  internal readonly actions: IdMap<Action> = IdMap.new(),
   links: Groups<Release, Action> = Groups.new(),
   schedules: Map<HookKey, Heap<Appointment>> = Map(),
   scheduled: Notify,
@@ -197,6 +197,12 @@ spec fn Ledger.is_on_top(self, keys: [HookKey], appointment: Appointment) -> Boo
     and @top_of(action.hook_key()) == appointment
 }
 
+// Says which action `start_next` would start. It isn't a method, which would add it to the port.
+internal fn next_to_start(ledger: Ledger, keys: [HookKey], now: MonotonicTime) -> Id<Action>? {
+  Appointment { due, id } = try ledger.first_appointment(keys)
+  if due > now { none } else { id }
+}
+
 // Starts the attempt that has been due for longest among those of these hooks, if any is due.
 internal fn Ledger.start_next(edit self, keys: [HookKey], now: MonotonicTime) -> Started? {
   claim (result is none) == every id: Id<Action> {
@@ -229,8 +235,7 @@ internal fn Ledger.start_next(edit self, keys: [HookKey], now: MonotonicTime) ->
     result?.id == id or @actions.get(id) == (old @actions).get(id)
   }
 
-  Appointment { due, id } = try @first_appointment(keys)
-  if due > now { return none }
+  id = try next_to_start(self, keys, now)
   edit action = @actions.at(id)
   @schedules[action.hook_key()].pop(is_earlier)
   action.start()
@@ -268,7 +273,7 @@ internal fn Ledger.finish(
   }
 
   edit action = @actions.get(id) else panic("the attempt was started by this queue")
-  if action.progress is not :running or action.attempts != attempt { return }
+  if not action.is_making(attempt) { return }
   action.finish(outcome, now)
   if action.progress is :waiting(due) {
     @schedules.get_or_insert(action.hook_key(), Heap()).push(Appointment { due, id }, is_earlier)

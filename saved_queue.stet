@@ -12,7 +12,7 @@ import io
 import tasks { Notify }
 import ./action { Action, HookKey, Outcome, Plan, Report }
 import ./journal { Journal, NotOpened }
-import ./ledger { Ledger, NotSaved, PromotionRefused, Receipt, Started }
+import ./ledger { Ledger, NotSaved, PromotionRefused, Receipt, Started, next_to_start }
 import ./status { Status }
 import ./verdicthooks { Queue }
 
@@ -22,9 +22,11 @@ const origin = MonotonicTime.distant_past()
 // on the queue's clock, and `saved_at` is no earlier than the others.
 data Entry is Bytes { saved_at: Duration, changes: List<Change> }
 
-type Change = reported(Reporting)
+// An action is named by its position among all of them.
+type Change = reported(Reporting) | started(Size) | ended(Ending)
 
 data Reporting { report: Report, plans: List<Plan>, at: Duration }
+data Ending { position: Size, attempt: Int, outcome: Outcome, at: Duration }
 
 internal locked type SavedQueue {
   ledger: Ledger,
@@ -53,6 +55,20 @@ fn replay(edit ledger: Ledger, change: Change) -> Bool {
   match change {
     :reported(Reporting { report, plans, at }) =>
       (ledger.record(report, plans, origin + at) catch NotSaved(_) { return false }) is :accepted
+
+    // An action is always the next in its own hook's schedule when it starts.
+    :started(position) => {
+      action = ledger.actions.values.get(position) else return false
+      started = ledger.start_next([action.hook_key()], MonotonicTime.distant_future())
+      started?.id == ledger.actions.id_at(position)
+    }
+
+    :ended(Ending { position, attempt, outcome, at }) => {
+      action = ledger.actions.values.get(position) else return false
+      if not action.is_making(attempt) { return false }
+      ledger.finish(ledger.actions.id_at(position), attempt, outcome, origin + at)
+      true
+    }
   }
 }
 
@@ -90,11 +106,23 @@ pub SavedQueue is Queue {
   }
 
   fn start_next(edit self, keys: [HookKey], now: MonotonicTime) -> Started? {
-    @ledger.start_next(keys, @queue_time(now))
+    time = @queue_time(now)
+    id = try next_to_start(@ledger, keys, time)
+    @save([:started(@ledger.actions.position_of(id))]) catch io.Error(_) { return none }
+    @ledger.start_next(keys, time)
   }
 
   fn finish(edit self, id: Id<Action>, attempt: Int, outcome: Outcome, now: MonotonicTime) {
-    @ledger.finish(id, attempt, outcome, @queue_time(now))
+    action = @ledger.actions.get(id) else panic("the attempt was started by this queue")
+    if not action.is_making(attempt) { return }
+
+    time = @queue_time(now)
+    position = @ledger.actions.position_of(id)
+    @save([:ended(Ending { position, attempt, outcome, at: time - origin })]) catch io.Error(_) {
+      return
+    }
+
+    @ledger.finish(id, attempt, outcome, time)
   }
 
   fn check_promotion(self, release: Str, now: MonotonicTime) fails PromotionRefused {

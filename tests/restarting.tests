@@ -1,16 +1,15 @@
 // Each `with Queue` block is one run of a program. The queue does nothing as it's closed, so the
 // end of a block is as good as a kill.
 
-import grants
 import runs
 import system { FakeDisk }
 import verdicthooks {
-  Hooks, Kind, NotOpened, NotSaved, PromotionRefused, Queue, actions, check_promotion, open_queue,
+  Hooks, Kind, NotOpened, NotSaved, PromotionRefused, Queue, Retry, Status, actions,
+  check_promotion, open_queue,
 }
+import ./undo { Traffic, be_busy, folder, is_refused, report, run_due, succeed, undo_of }
 
 with verdicthooks, Fs, Disk, FileInfo, FileControl = FakeDisk.new()
-
-fn folder() -> grants.Writable { grants.writable("state/queue") }
 
 fn hooks_of_each_kind() -> Hooks {
   var hooks = Hooks()
@@ -19,6 +18,47 @@ fn hooks_of_each_kind() -> Hooks {
   }
 
   hooks
+}
+
+fn numbers_called() -> List<Int> { Traffic.undo.calls.map(call => call.args.attempt.number) }
+
+test "a pending rollback outlasts a restart, and a finished one isn't run again" {
+  with Queue = open_queue(folder()) { expect report() == :accepted }
+
+  with Queue = open_queue(folder()) {
+    expect check_promotion("api-2.4") fails PromotionRefused {
+      rollbacks: [Status { name: "undo", state: :queued, attempts: 0, .. }],
+      ..,
+    }
+
+    expect report() == :duplicate
+    run_due(succeed)
+    expect numbers_called() == [1]
+  }
+
+  with Queue = open_queue(folder()) {
+    expect undo_of() == "is done, attempts: 1 of 5" and not is_refused()
+    expect report() == :duplicate
+    run_due(succeed)
+    expect numbers_called() == [1]
+    expect report(id: "run-2") == :accepted
+  }
+}
+
+test "any retry settings come back, with the delay and the error" (retry: Retry, why: Text) {
+  before = with Queue = open_queue(folder()) {
+    _ = report(retry: retry)
+    run_due(() => fail Broken { why })
+    actions()
+  }
+
+  with Queue = open_queue(folder()) { expect actions() == before and before[0].last_error == why }
+}
+
+data Broken { why: Text }
+
+Broken is Shown {
+  fn text(self) -> Text { @why }
 }
 
 test "a power cut during a report leaves all of its actions or none" {

@@ -1,0 +1,47 @@
+// What the tests of a saved queue share: a folder, and a rollback named "undo".
+
+import error
+import grants
+import runs
+import verdicthooks { Attempt, Hooks, PromotionRefused, Receipt, Retry, Status }
+
+pub port Traffic {
+  undo(attempt: Attempt)
+}
+
+pub fn folder() -> grants.Writable { grants.writable("state/queue") }
+
+pub fn report(release: Str = "api-2.4", id: Str = "run-1", retry: Retry = Retry {}) -> Receipt {
+  runs.keeping(() => {
+    var hooks = Hooks()
+    hooks.on(:failed, :rollback, "undo", retry, _ => {})
+    hooks.report(release, "10%", :failed, id)
+  })
+}
+
+// Runs what's due, with a hook that calls `Traffic.undo` and then `act`.
+pub fn run_due<E: Shown>(retry: Retry = Retry {}, act: concurrent fn() fails E) {
+  runs.keeping(() => {
+    var hooks = Hooks()
+    hooks.on(:failed, :rollback, "undo", retry, attempt => {
+      Traffic.undo(attempt)
+      act()
+    })
+
+    hooks.run_due()
+  })
+}
+
+pub fn succeed() {}
+pub fn be_busy() { fail error.other("busy") }
+
+// Returns the status of a release's only action, as in "is done, attempts: 1 of 5".
+pub fn undo_of(release: Str = "api-2.4") -> Text {
+  [status] = verdicthooks.actions_of(release) else panic("the release has one action")
+  "{status}".cut_text(`"undo" `).1 else panic("the action is named undo")
+}
+
+pub fn is_refused() -> Bool {
+  verdicthooks.check_promotion("api-2.4") catch PromotionRefused(_) { return true }
+  false
+}
