@@ -3,7 +3,8 @@
 // folder restores.
 //
 // Monotonic times mean nothing to another run, so this ledger is given times from the queue's own
-// clock. That starts at `origin` when the folder is made, and never goes back.
+// clock. That starts at `origin` when the folder is made, and never goes back. It follows the
+// monotonic clock while the queue is open, and the time of day while it isn't.
 
 import bytes { Bytes }
 import grants
@@ -20,7 +21,7 @@ const origin = MonotonicTime.distant_past()
 
 // One of the journal's records, which is saved whole or not at all. Each Duration in it is a time
 // on the queue's clock, and `saved_at` is no earlier than the others.
-data Entry is Bytes { saved_at: Duration, changes: List<Change> }
+data Entry is Bytes { saved_at: Duration, time_of_day: Moment, changes: List<Change> }
 
 // An action is named by its position among all of them.
 type Change = reported(Reporting) | started(Size) | ended(Ending)
@@ -36,10 +37,11 @@ internal locked type SavedQueue {
 }
 
 internal fn open(take folder: grants.Writable) -> SavedQueue fails NotOpened {
-  var ledger = Ledger(Notify.new()), age = 0s
+  var ledger = Ledger(Notify.new()), saved_at = 0s
+  var time_of_day: Moment? = none
   file = journal.open(folder, record => {
     entry = bytes.try_decode<Entry>(record) else return false
-    age = entry.saved_at
+    (saved_at, time_of_day) = (entry.saved_at, entry.time_of_day)
     for change in entry.changes {
       if not replay(edit ledger, change) { return false }
     }
@@ -47,7 +49,21 @@ internal fn open(take folder: grants.Writable) -> SavedQueue fails NotOpened {
     true
   })
 
-  SavedQueue { ledger, journal: file, opened: Clock.monotonic(), age_when_opened: age }
+  downtime = if time_of_day is some(then) { Clock.now() - then } else { 0s }
+  var queue = SavedQueue {
+    ledger,
+    journal: file,
+    opened: Clock.monotonic(),
+    age_when_opened: saved_at + max(downtime, 0s),
+  }
+
+  // If the clock has been set back, later openings have to count from this one, or no time would
+  // pass until it caught up. Should the disk refuse this, the next save or opening does the same.
+  if downtime < 0s {
+    queue.save([]) catch io.Error(_) {}
+  }
+
+  queue
 }
 
 // Returns false if the change couldn't have been made to this ledger.
@@ -82,8 +98,8 @@ fn SavedQueue.monotonic_time(self, time: MonotonicTime) -> MonotonicTime {
 }
 
 fn SavedQueue.save(edit self, take changes: List<Change>) fails io.Error {
-  entry = Entry { saved_at: @queue_time(Clock.monotonic()) - origin, changes }
-  @journal.append(bytes.encode(entry))
+  saved_at = @queue_time(Clock.monotonic()) - origin
+  @journal.append(bytes.encode(Entry { saved_at, time_of_day: Clock.now(), changes }))
 }
 
 pub SavedQueue is Queue {

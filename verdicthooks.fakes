@@ -1,7 +1,7 @@
 // Fakes for your tests. A test that says `with verdicthooks` gets new ones, and an empty queue.
 
 // A clock that stands still until the test calls `Clock.advance`. Call `run_due` after each step.
-pub shared type ManualClock { pub readonly elapsed: Duration = 0s }
+pub shared type ManualClock { pub readonly elapsed: Duration = 0s, start: Moment = Moment.epoch() }
 
 pub fn ManualClock.advance(edit self, time: Duration) {
   require time >= 0s
@@ -9,8 +9,11 @@ pub fn ManualClock.advance(edit self, time: Duration) {
   @elapsed += time
 }
 
+// Sets the time of day, forward or back, without any time passing.
+pub fn ManualClock.set(edit self, time: Moment) { @start = time - @elapsed }
+
 pub ManualClock is Clock {
-  fn now(self) -> Moment { Moment.epoch() + @elapsed }
+  fn now(self) -> Moment { @start + @elapsed }
   fn monotonic(self) -> MonotonicTime { MonotonicTime.distant_past() + @elapsed }
   fn monotonic_micros(self) -> Int { @elapsed.micros() }
 }
