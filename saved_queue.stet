@@ -18,6 +18,7 @@ import ./status { Status }
 import ./verdicthooks { Queue }
 
 const origin = MonotonicTime.distant_past()
+const pause_after_refusal = 1s
 
 // One of the journal's records, which is saved whole or not at all. Each Duration in it is a time
 // on the queue's clock, and `saved_at` is no earlier than the others.
@@ -34,6 +35,9 @@ internal locked type SavedQueue {
   journal: Journal,
   opened: MonotonicTime,
   age_when_opened: Duration,
+  unsaved: Map<Id<Action>, Ending> = Map(),  // The ledger still has these attempts as running.
+  paused_until: MonotonicTime = origin,  // A background runner leaves the disk alone until then.
+  logged: io.Error? = none,  // The disk's latest refusal, unless it has worked since.
 }
 
 internal fn open(take folder: grants.Writable) -> SavedQueue fails NotOpened {
@@ -100,6 +104,30 @@ fn SavedQueue.monotonic_time(self, time: MonotonicTime) -> MonotonicTime {
 fn SavedQueue.save(edit self, take changes: List<Change>) fails io.Error {
   saved_at = @queue_time(Clock.monotonic()) - origin
   @journal.append(bytes.encode(Entry { saved_at, time_of_day: Clock.now(), changes }))
+  @logged = none
+}
+
+fn SavedQueue.save_endings(edit self, endings: [(Id<Action>, Ending)]) fails io.Error {
+  @save(endings.map(((_, ending)) => :ended(ending)))
+  for (id, ending) in endings {
+    @ledger.finish(id, ending.attempt, ending.outcome, origin + ending.at)
+  }
+}
+
+fn SavedQueue.save_unsaved(edit self) fails io.Error {
+  if @unsaved.is_empty() { return }
+  @save_endings(@unsaved.map((id, ending) => (id, ending)))
+  @unsaved = Map()
+}
+
+// The queue logs this for its runners, so that a program with a queue in memory needs no log.
+fn SavedQueue.pause(edit self, reason: io.Error) {
+  @paused_until = Clock.monotonic() + pause_after_refusal
+  if @logged != reason {
+    Log.line("verdicthooks: actions wait until the queue can be saved: {reason}")
+  }
+
+  @logged = reason
 }
 
 pub SavedQueue is Queue {
@@ -118,27 +146,36 @@ pub SavedQueue is Queue {
   fn on_scheduled(self) -> Notify { @ledger.on_scheduled() }
 
   fn next_due(self, keys: [HookKey]) -> MonotonicTime? {
-    @ledger.next_due(keys).map(due => @monotonic_time(due))
+    if not @unsaved.is_empty() { return @paused_until }
+    @ledger.next_due(keys).map(due => max(@monotonic_time(due), @paused_until))
   }
 
   fn start_next(edit self, keys: [HookKey], now: MonotonicTime) -> Started? {
     time = @queue_time(now)
-    id = try next_to_start(@ledger, keys, time)
-    @save([:started(@ledger.actions.position_of(id))]) catch io.Error(_) { return none }
+    {
+      @save_unsaved()
+      id = try next_to_start(@ledger, keys, time)
+      @save([:started(@ledger.actions.position_of(id))])
+    } catch reason {
+      @pause(reason)
+      return none
+    }
+
     @ledger.start_next(keys, time)
   }
 
   fn finish(edit self, id: Id<Action>, attempt: Int, outcome: Outcome, now: MonotonicTime) {
+    // As in the ledger, only an attempt's first outcome counts.
     action = @ledger.actions.get(id) else panic("the attempt was started by this queue")
-    if not action.is_making(attempt) { return }
+    if not action.is_making(attempt) or @unsaved.has(id) { return }
 
-    time = @queue_time(now)
     position = @ledger.actions.position_of(id)
-    @save([:ended(Ending { position, attempt, outcome, at: time - origin })]) catch io.Error(_) {
-      return
+    ending = Ending { position, attempt, outcome, at: @queue_time(now) - origin }
+    @save_endings([(id, ending)]) catch reason {
+      @pause(reason)
+      if @unsaved.is_empty() { @ledger.on_scheduled().wake_all() }
+      @unsaved[id] = ending
     }
-
-    @ledger.finish(id, attempt, outcome, time)
   }
 
   fn check_promotion(self, release: Str, now: MonotonicTime) fails PromotionRefused {

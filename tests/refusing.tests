@@ -1,0 +1,155 @@
+// A disk that refuses writes, on Stet's simulated time.
+
+import io
+import runs
+import sim
+import system { FakeDisk, FakeLog }
+import tasks
+import verdicthooks { Hooks, NotSaved, Queue, Retry, actions, open_queue }
+import ./undo { Traffic, be_busy, folder, is_refused, report, run_due, succeed, undo_of }
+
+with Fs, Disk, FileInfo, FileControl = FakeDisk.new(), Log = FakeLog.new()
+
+type Fault = full | failing_syncs
+
+fn refuse(fault: Fault) {
+  match fault {
+    :full => Fs.fullness = :full
+    :failing_syncs => Fs.syncs_before_failure = 0
+  }
+}
+
+fn mend_disk() {
+  Fs.fullness = :not_full
+  Fs.syncs_before_failure = none
+}
+
+test "nothing is answered, called or listed until it's saved" {
+  fault = each(Fault.all)
+  with Queue = open_queue(folder()) {
+    refuse(fault)
+    expect report() fails NotSaved { .. }
+    expect actions().is_empty()
+
+    mend_disk()
+    expect report() == :accepted
+
+    refuse(fault)
+    run_due(succeed)
+    expect Traffic.undo.calls.is_empty() and undo_of() == "is queued"
+    expect report() == :duplicate and Log.lines.size == 1
+
+    mend_disk()
+    run_due(() => refuse(fault))
+    expect undo_of() == "is running, attempts: 1 of 5" and is_refused() and Log.lines.size == 2
+
+    run_due(succeed)
+    expect undo_of() == "is running, attempts: 1 of 5" and is_refused() and Log.lines.size == 2
+
+    mend_disk()
+    run_due(succeed)
+    expect undo_of() == "is done, attempts: 1 of 5" and not is_refused()
+    expect Traffic.undo.calls.map(call => call.args.attempt.number) == [1]
+  }
+
+  Disk.restart(each(0..3))
+  with Queue = open_queue(folder()) {
+    expect undo_of() == "is done, attempts: 1 of 5" and not is_refused()
+  }
+}
+
+test "a report's failure and a runner's log both give the reason" {
+  with Queue = open_queue(folder()) {
+    _ = report()
+    refuse(:full)
+    var message = ""
+    _ = report("web-1.0") catch failure { message = "{failure}" }
+    expect message == `the verdict couldn't be saved: "queue": the disk is full`
+
+    run_due(succeed)
+    expect Log.lines.size == 1 and Log.lines[0].contains("the disk is full")
+  }
+}
+
+test "a report or a start that was refused isn't found by a restart" {
+  with Queue = open_queue(folder()) {
+    _ = report()
+    refuse(each(Fault.all))
+    if each(true, false) {
+      run_due(succeed)
+    } else {
+      expect report("web-1.0") fails NotSaved { .. }
+    }
+  }
+
+  mend_disk()
+  with Queue = open_queue(folder()) { expect actions().size == 1 and undo_of() == "is queued" }
+}
+
+test "a failure that's saved late keeps its error, and its delay runs from the attempt's end" {
+  sim.set_max_delay(0ms)
+  with Queue = open_queue(folder()) {
+    _ = report(retry: Retry { first_delay: 60s })
+    run_due(() => {
+      refuse(:full)
+      be_busy()
+    })
+
+    _ = tasks.sleep(20s)
+    mend_disk()
+    runs.keeping(() => Hooks().run_due())
+    expect undo_of() == "is retrying in 40s, attempts: 1 of 5, last error: busy"
+  }
+}
+
+test "background runners carry on by themselves once the disk works, and don't spin until then" {
+  fault = each(Fault.all)
+  is_start_refused = each(true, false)
+  sim.set_max_delay(0ms)
+  with Queue = open_queue(folder()) {
+    _ = report()
+    if is_start_refused { refuse(fault) }
+    runs.keeping(() => {
+      var hooks = Hooks()
+      hooks.on(:failed, :rollback, "undo", attempt => {
+        Traffic.undo(attempt)
+        _ = tasks.sleep(10s)
+        if not is_start_refused { refuse(fault) }
+      })
+
+      tasks.cancel_when(
+        () => {
+          _ = tasks.sleep(1m)
+          readings = Clock.monotonic.calls.size
+          _ = tasks.sleep(100s)
+          expect Clock.monotonic.calls.size - readings <= 100 * 2 * 5
+          expect is_refused() and Log.lines.size == 1
+
+          mend_disk()
+          _ = tasks.sleep(if is_start_refused { 12s } else { 2s })
+          expect undo_of() == "is done, attempts: 1 of 5" and Traffic.undo.calls.size == 1
+
+          idle = Clock.monotonic.calls.size
+          _ = tasks.sleep(1h)
+          expect Clock.monotonic.calls.size == idle
+        },
+        () => tasks.each_index(2, _ => hooks.run_until_canceled()),
+      )
+    })
+  }
+}
+
+test "an attempt that's canceled or panics is saved as failed" {
+  sim.allow_panics(1)
+  with Queue = open_queue(folder()) {
+    _ = report()
+    tasks.limit_waits(1m, () => run_due(() => { _ = tasks.sleep(1h) }))
+    _ = report("web-1.0")
+    run_due(() => panic("a bug"))
+  }
+
+  with Queue = open_queue(folder()) {
+    expect actions().filter_map(action => action.last_error)
+      == ["the attempt was canceled", "the attempt panicked or was stopped"]
+  }
+}
