@@ -64,10 +64,28 @@ internal fn open(take folder: grants.Writable) -> SavedQueue fails NotOpened {
   // If the clock has been set back, later openings have to count from this one, or no time would
   // pass until it caught up. Should the disk refuse this, the next save or opening does the same.
   if downtime < 0s {
-    queue.save([]) catch io.Error(_) {}
+    queue.save([]) catch reason { queue.pause(reason) }
   }
 
+  queue.fail_interrupted()
   queue
+}
+
+// Fails each attempt that the last program left running. That's saved like any other outcome, so a
+// later opening doesn't do it again.
+fn SavedQueue.fail_interrupted(edit self) {
+  outcome = Outcome.failure("the program stopped during the attempt")
+  for position, action in @ledger.actions.values {
+    if action.progress is not :running { continue }
+    @unsaved[@ledger.actions.id_at(position)] = Ending {
+      position,
+      attempt: action.attempts,
+      outcome,
+      at: @age_when_opened,
+    }
+  }
+
+  @save_unsaved() catch reason { @pause(reason) }
 }
 
 // Returns false if the change couldn't have been made to this ledger.

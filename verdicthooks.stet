@@ -39,7 +39,7 @@ pub fn new_queue() -> Ledger uses tasks { Ledger(tasks.Notify.new()) }
 // Opens the queue that's saved in `folder`, which is created if it's missing. Nothing else can open
 // it until this one's `with` ends. Hooks aren't saved, so register them again.
 pub fn open_queue(take folder: grants.Writable) -> SavedQueue fails NotOpened
-    uses files, Clock, tasks {
+    uses files, Clock, tasks, Log {
   saved_queue.open(folder)
 }
 

@@ -1,6 +1,5 @@
 // A disk that refuses writes, on Stet's simulated time.
 
-import io
 import runs
 import sim
 import system { FakeDisk, FakeLog }
