@@ -2,8 +2,15 @@
 // steps.
 
 import error
+import grants
 import runs
-import verdicthooks { Attempt, Hooks, Kind, PromotionRefused, Receipt, Retry, State, Verdict }
+import system { FakeDisk, FakeLog }
+import tasks
+import verdicthooks {
+  Attempt, Hooks, Kind, PromotionRefused, Queue, Receipt, Retry, State, Verdict,
+}
+
+with verdicthooks, Fs, Disk, FileInfo, FileControl = FakeDisk.new(), Log = FakeLog.new()
 
 // There are few of each, so that steps often name the same one. Some differ only in their case.
 table Release | text: Str {
@@ -87,7 +94,7 @@ fn Model.report(
   :accepted
 }
 
-fn Model.run(edit self, team: Team, all: [Registration]) {
+fn Model.run(edit self, team: Team, all: [Registration], is_killed: Bool = false) {
   for index in List.filled_by(@jobs.size, index => index).sorted_by(index => @jobs[index].due) {
     edit job = @jobs[index]
     if job.state is :done | :abandoned or job.due > @now { continue }
@@ -113,16 +120,32 @@ fn Model.run(edit self, team: Team, all: [Registration]) {
 
     @calls.push(Call { team, hook, attempt })
 
+    if is_killed {
+      job.state = :running
+      continue
+    }
+
     // The code is the runner's, and the retry is the one that the action was queued with.
     if job.attempts >= all[hook].first_success {
       job.state = :done
       continue
     }
 
-    job.last_error = "failure {job.attempts}"
-    job.state = if job.attempts == rules.max_attempts { :abandoned } else { :retrying }
-    factor = min(Int(2).pow(job.attempts - 1), rules.max_delay_factor)
-    job.due = @now + rules.first_delay_seconds * factor
+    job.fail_at(@now, "failure {job.attempts}")
+  }
+}
+
+fn Job.fail_at(edit self, now: Int, why: Str) {
+  @last_error = why
+  @state = if @attempts == @registration.max_attempts { :abandoned } else { :retrying }
+  factor = min(Int(2).pow(@attempts - 1), @registration.max_delay_factor)
+  @due = now + @registration.first_delay_seconds * factor
+}
+
+fn Model.restart(edit self, downtime_seconds: Int) {
+  @now += downtime_seconds
+  for edit job in @jobs {
+    if job.state is :running { job.fail_at(@now, "the program stopped during the attempt") }
   }
 }
 
@@ -130,7 +153,9 @@ port Effects {
   happened(call: Call)
 }
 
-fn hooks_for(team: Team, registrations: [Registration]) -> Hooks {
+fn hooks_for(team: Team, registrations: [Registration], meanwhile: concurrent fn()) -> Hooks {
+  from meanwhile
+
   var hooks = Hooks()
   for index, rules in registrations {
     first_delay = 1s * rules.first_delay_seconds
@@ -138,6 +163,7 @@ fn hooks_for(team: Team, registrations: [Registration]) -> Hooks {
     retry = Retry { max_attempts: rules.max_attempts, first_delay, max_delay }
     hooks.on(rules.verdict, rules.kind, name_at(registrations, index), retry, attempt => {
       Effects.happened(Call { team, hook: index, attempt })
+      meanwhile()
       if attempt.number < rules.first_success { fail error.other("failure {attempt.number}") }
     })
   }
@@ -187,11 +213,9 @@ fn expect_agreement(model: Model) {
   }
 }
 
-test "the package agrees with a plain list" (teams: [Registrations; 2], steps: List<(Team, Step)>)
-    with verdicthooks {
+fn follow(teams: [Registrations; 2], steps: [(Team, Step)], edit model: Model) {
   runs.keeping(() => {
-    sets = [hooks_for(0, teams[0]), hooks_for(1, teams[1])]
-    var model = Model {}
+    sets = [hooks_for(0, teams[0], () => {}), hooks_for(1, teams[1], () => {})]
     for (team, step) in steps {
       hooks = sets[team]
       registrations = teams[team]
@@ -209,4 +233,41 @@ test "the package agrees with a plain list" (teams: [Registrations; 2], steps: L
       expect_agreement(model)
     }
   })
+}
+
+test "the package agrees with a plain list" (teams: [Registrations; 2], steps: List<(Team, Step)>) {
+  var model = Model {}
+  follow(teams, steps, edit model)
+}
+
+// One run of a program. If it has a `last_runner`, it's killed during that team's attempts.
+data Program { downtime_seconds: Downtime, steps: Steps, last_runner: Team? }
+
+type Downtime = Int where 0 <= it <= 4
+type Steps = List<(Team, Step)> where it.size <= 12
+type Programs = List<Program> where it.size <= 8
+
+test "a saved queue agrees with a plain list, across restarts" (
+  teams: [Registrations; 2],
+  programs: Programs,
+) {
+  var model = Model {}
+  for index, program in programs {
+    Disk.restart(index)
+    Clock.advance(1s * program.downtime_seconds)
+    model.restart(program.downtime_seconds)
+    with Queue = verdicthooks.open_queue(grants.writable("queue")) {
+      expect_agreement(model)
+      follow(teams, program.steps, edit model)
+      if program.last_runner is some(team) {
+        runs.keeping(() => hooks_for(team, teams[team], die_once_all_have_started).run_due())
+        model.run(team, teams[team], is_killed: true)
+      }
+    }
+  }
+}
+
+fn die_once_all_have_started() {
+  _ = tasks.sleep(1s)
+  Disk.kill_process()
 }
