@@ -2,20 +2,12 @@
 // since a verdict may be repeated at any time and an abandoned action has to stay listed.
 
 import idmap { Groups, Id, IdMap, NamedIdMap }
-import io
 import tasks { Notify }
 import ./action { Action, HookKey, Outcome, Plan, Report }
 import ./status { Status, status_of }
 
 // Says whether a verdict was new. If it was a duplicate, nothing has been queued.
 pub type Receipt = accepted | duplicate
-
-// The disk refused a new verdict. Nothing has been queued, so it can be reported again.
-pub data NotSaved { reason: io.Error }
-
-NotSaved is Shown {
-  fn text(self) -> Text { "the verdict couldn't be saved: {@reason}" }
-}
 
 // `rollbacks` lists each one that's unfinished or abandoned.
 pub data PromotionRefused { release: Text, rollbacks: List<Status> }
@@ -35,7 +27,7 @@ type Appointment { due: MonotonicTime, id: Id<Action> }
 // An attempt that has been started, and the action as it was then.
 internal data Started { id: Id<Action>, action: Action }
 
-internal port type Ledger {
+internal type Ledger {
   internal readonly reported: Set<Report> = Set(),
   releases: NamedIdMap<Text, Release> = NamedIdMap.new(),
   internal readonly actions: IdMap<Action> = IdMap.new(),
@@ -102,18 +94,15 @@ internal fn Ledger.new(scheduled: Notify) -> Ledger {
   Ledger { scheduled }
 }
 
-// Queues an action for each plan, unless this verdict has been reported before. It lists
-// `NotSaved` because its signature is also the `Queue` port's, which a saved queue provides too.
-internal fn Ledger.record(edit self, report: Report, plans: [Plan], now: MonotonicTime) -> Receipt
-    fails NotSaved {
-  claim @reported.has(report)
-  claim succeeds and (result is :duplicate) == (old @reported).has(report)
+// Queues an action for each plan, unless this verdict has been reported before.
+internal fn Ledger.record(edit self, report: Report, plans: [Plan], now: MonotonicTime) -> Receipt {
+  claim @reported.has(report) and (result is :duplicate) == (old @reported).has(report)
   claim every other: Report {
     other == report or @reported.has(other) == (old @reported).has(other)
   }
 
-  claim if succeeds and result is :duplicate { identical(self, old self) }
-  claim if succeeds and result is :accepted {
+  claim if result is :duplicate { identical(self, old self) }
+  claim if result is :accepted {
     @actions.values == old @actions.values + plans.map(plan => Action(report, plan, now))
   }
 
@@ -197,9 +186,9 @@ spec fn Ledger.is_on_top(self, keys: [HookKey], appointment: Appointment) -> Boo
     and @top_of(action.hook_key()) == appointment
 }
 
-// Says which action `start_next` would start. It isn't a method, which would add it to the port.
-internal fn next_to_start(ledger: Ledger, keys: [HookKey], now: MonotonicTime) -> Id<Action>? {
-  Appointment { due, id } = try ledger.first_appointment(keys)
+// Says which action `start_next` would start.
+internal fn Ledger.next_to_start(self, keys: [HookKey], now: MonotonicTime) -> Id<Action>? {
+  Appointment { due, id } = try @first_appointment(keys)
   if due > now { none } else { id }
 }
 
@@ -235,7 +224,7 @@ internal fn Ledger.start_next(edit self, keys: [HookKey], now: MonotonicTime) ->
     result?.id == id or @actions.get(id) == (old @actions).get(id)
   }
 
-  id = try next_to_start(self, keys, now)
+  id = try @next_to_start(keys, now)
   edit action = @actions.at(id)
   @schedules[action.hook_key()].pop(is_earlier)
   action.start()

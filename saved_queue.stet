@@ -13,12 +13,19 @@ import io
 import tasks { Notify }
 import ./action { Action, HookKey, Outcome, Plan, Report }
 import ./journal { Journal, NotOpened }
-import ./ledger { Ledger, NotSaved, PromotionRefused, Receipt, Started, next_to_start }
+import ./ledger { Ledger, PromotionRefused, Receipt, Started }
 import ./status { Status }
 import ./verdicthooks { Queue }
 
 const origin = MonotonicTime.distant_past()
 const pause_after_refusal = 1s
+
+// The disk refused a new verdict. Nothing has been queued, so it can be reported again.
+pub data NotSaved { reason: io.Error }
+
+NotSaved is Shown {
+  fn text(self) -> Text { "the verdict couldn't be saved: {@reason}" }
+}
 
 // One of the journal's records, which is saved whole or not at all. Each Duration in it is a time
 // on the queue's clock, and `saved_at` is no earlier than the others.
@@ -92,7 +99,7 @@ fn SavedQueue.fail_interrupted(edit self) {
 fn replay(edit ledger: Ledger, change: Change) -> Bool {
   match change {
     :reported(Reporting { report, plans, at }) =>
-      (ledger.record(report, plans, origin + at) catch NotSaved(_) { return false }) is :accepted
+      ledger.record(report, plans, origin + at) is :accepted
 
     // An action is always the next in its own hook's schedule when it starts.
     :started(position) => {
@@ -172,7 +179,7 @@ pub SavedQueue is Queue {
     time = @queue_time(now)
     {
       @save_unsaved()
-      id = try next_to_start(@ledger, keys, time)
+      id = try @ledger.next_to_start(keys, time)
       @save([:started(@ledger.actions.position_of(id))])
     } catch reason {
       @pause(reason)

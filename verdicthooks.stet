@@ -14,7 +14,8 @@ import idmap { Id }
 import tasks
 import ./action { Action, HookKey, Outcome, Plan, Report }
 import ./journal
-import ./ledger { Ledger }
+import ./ledger { Started }
+import ./memory_queue { MemoryQueue }
 import ./retry
 import ./saved_queue { SavedQueue }
 import ./status
@@ -27,14 +28,24 @@ pub type State = status.State
 pub type Status = status.Status
 pub type Receipt = ledger.Receipt
 pub type PromotionRefused = ledger.PromotionRefused
-pub type NotSaved = ledger.NotSaved
+pub type NotSaved = saved_queue.NotSaved
 pub type NotOpened = journal.NotOpened
 
 // Provide this once, around everything that uses the package, from `open_queue` or `new_queue`.
-pub locked port Queue = Ledger
+// Each operation is described at the `Ledger` method of that name.
+pub port Queue {
+  internal record(report: Report, plans: [Plan], now: MonotonicTime) -> Receipt fails NotSaved
+  internal on_scheduled() readonly -> tasks.Notify
+  internal next_due(keys: [HookKey]) readonly -> MonotonicTime?
+  internal start_next(keys: [HookKey], now: MonotonicTime) -> Started?
+  internal finish(id: Id<Action>, attempt: Int, outcome: Outcome, now: MonotonicTime)
+  internal check_promotion(release: Str, now: MonotonicTime) readonly fails PromotionRefused
+  internal statuses(now: MonotonicTime) readonly -> List<Status>
+  internal statuses_of(release: Str, now: MonotonicTime) readonly -> List<Status>
+}
 
 // Returns a queue that's only in memory, so a restart forgets it.
-pub fn new_queue() -> Ledger uses tasks { Ledger(tasks.Notify.new()) }
+pub fn new_queue() -> MemoryQueue uses tasks { MemoryQueue() }
 
 // Opens the queue that's saved in `folder`, which is created if it's missing. Nothing else can open
 // it until this one's `with` ends. Hooks aren't saved, so register them again.
