@@ -126,3 +126,11 @@ test "a file that's unreadable or has been removed isn't taken for an empty one"
   io.remove("a/b/queue")
   expect saved() fails NotOpened.disk(io.Error { reason: :missing, .. })
 }
+
+test "what's left of a half-written record is removed before the next one is added" {
+  save_all(["one"])
+  whole = Fs.files["a/b/queue"]
+  Fs.files["a/b/queue"] = whole + frames.frame("half".repeat(100))[..200]
+  save_all(["two"])
+  expect Fs.files["a/b/queue"] == whole + frames.frame("two")
+}

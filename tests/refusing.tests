@@ -152,3 +152,26 @@ test "an attempt that's canceled or panics is saved as failed" {
       == ["the attempt was canceled", "the attempt panicked or was stopped"]
   }
 }
+
+test "an idle background runner wakes to save an outcome that run_due couldn't" {
+  sim.set_max_delay(0ms)
+  with Queue = open_queue(folder()) {
+    _ = report()
+    runs.keeping(
+      () => tasks.cancel_when(
+        () => {
+          run_due(() => {
+            _ = tasks.sleep(5m)
+            refuse(:full)
+          })
+
+          expect is_refused()
+          mend_disk()
+          _ = tasks.sleep(2s)
+          expect undo_of() == "is done, attempts: 1 of 5"
+        },
+        () => Hooks().run_until_canceled(),
+      )
+    )
+  }
+}
