@@ -44,6 +44,9 @@ fn record_at(contents: [u8], at: Size) -> [u8]? {
 // Passes each whole record to `replay`, which says whether it made sense, and returns where the
 // last one ends. The first `confirmed` bytes are known to have been saved whole.
 internal fn read(contents: [u8], confirmed: Size, replay: fn([u8]) -> Bool) -> Size fails Damaged {
+  // Nothing that's confirmed is ever dropped.
+  claim if succeeds { confirmed <= result <= contents.size }
+
   if not contents.starts_with(signature) { fail Damaged { at: 0 } }
 
   var end: Size = signature.size

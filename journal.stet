@@ -82,6 +82,16 @@ fn note_confirmed(lock: io.File, size: Size) {
 // Returns once the record would survive a power cut. It blocks and doesn't wait, so it can be
 // called with the queue's lock held, and works in a canceled task.
 internal fn Journal.append(edit self, record: [u8]) fails io.Error {
+  claim if succeeds { last Disk.sync returned :done }
+  claim before Disk.sync(_, _) {
+    io.File.write_at(_, old @size, frames.frame(record)) returned _
+  }
+
+  claim if fails { @size == old @size }
+
+  // A record that has been confirmed is never cut off.
+  claim before Disk.truncate_and_reopen(_, size) { size == old @size }
+
   if @may_have_excess { @cut_excess() }
 
   frame = frames.frame(record)
@@ -93,7 +103,7 @@ internal fn Journal.append(edit self, record: [u8]) fails io.Error {
     fail error
   }
 
-  @size += frame.size
+  @size = Size.of(@size + frame.size) else panic("no disk takes a file that large")
   note_confirmed(@lock, @size)
 }
 

@@ -194,6 +194,7 @@ internal fn Ledger.next_to_start(self, keys: [HookKey], now: MonotonicTime) -> I
 
 // Starts the attempt that has been due for longest among those of these hooks, if any is due.
 internal fn Ledger.start_next(edit self, keys: [HookKey], now: MonotonicTime) -> Started? {
+  claim result?.id == (old self).next_to_start(keys, now)
   claim (result is none) == every id: Id<Action> {
     if (old self).due_for(keys, id) is some(due) { due > now }
   }

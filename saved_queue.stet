@@ -97,6 +97,14 @@ fn SavedQueue.fail_interrupted(edit self) {
 
 // Returns false if the change couldn't have been made to this ledger.
 fn replay(edit ledger: Ledger, change: Change) -> Bool {
+  // Whatever is in the folder, no change takes back what an earlier one restored.
+  claim every report in (old ledger).reported { ledger.reported.has(report) }
+  claim every id: Id<Action> {
+    if (old ledger).actions.get(id) is some(earlier) {
+      ledger.actions.get(id) is some(action) and action.follows(earlier)
+    }
+  }
+
   match change {
     :reported(Reporting { report, plans, at }) =>
       ledger.record(report, plans, origin + at) is :accepted
@@ -127,12 +135,26 @@ fn SavedQueue.monotonic_time(self, time: MonotonicTime) -> MonotonicTime {
 }
 
 fn SavedQueue.save(edit self, take changes: List<Change>) fails io.Error {
+  claim succeeds == Journal.append returned _
+  claim before Journal.append(_, record) {
+    bytes.try_decode<Entry>(record) is some(entry) and entry.changes == old changes
+  }
+
   saved_at = @queue_time(Clock.monotonic()) - origin
   @journal.append(bytes.encode(Entry { saved_at, time_of_day: Clock.now(), changes }))
   @logged = none
 }
 
 fn SavedQueue.save_endings(edit self, endings: [(Id<Action>, Ending)]) fails io.Error {
+  claim if fails { identical(@ledger, old @ledger) }
+  claim before Ledger.finish(_, _, attempt, outcome, _) {
+    any SavedQueue.save(_, changes) returned _ {
+      any change in changes {
+        change is :ended(ending) and ending.attempt == attempt and ending.outcome == outcome
+      }
+    }
+  }
+
   @save(endings.map(((_, ending)) => :ended(ending)))
   for (id, ending) in endings {
     @ledger.finish(id, ending.attempt, ending.outcome, origin + ending.at)
@@ -158,6 +180,15 @@ fn SavedQueue.pause(edit self, reason: io.Error) {
 pub SavedQueue is Queue {
   fn record(edit self, report: Report, plans: [Plan], now: MonotonicTime) -> Receipt
       fails NotSaved {
+    claim if fails { identical(@ledger, old @ledger) }
+    claim if succeeds { (result is :duplicate) == (old @ledger).reported.has(report) }
+    claim if succeeds and result is :accepted {
+      Ledger.record(_, report, plans, _) returned :accepted
+        and any SavedQueue.save(_, changes) returned _ {
+          changes is [:reported(saved)] and saved.report == report and saved.plans == plans
+        }
+    }
+
     if @ledger.reported.has(report) { return :duplicate }
 
     time = @queue_time(now)
@@ -176,6 +207,17 @@ pub SavedQueue is Queue {
   }
 
   fn start_next(edit self, keys: [HookKey], now: MonotonicTime) -> Started? {
+    claim never uses Ledger.finish except [SavedQueue.save_endings]
+    claim before Ledger.start_next(_, asked, _) { asked == keys }
+    claim if result is some(started) {
+      any SavedQueue.save(_, changes) returned _ {
+        changes is [:started(position)] and position == @ledger.actions.position_of(started.id)
+      }
+    }
+
+    // An attempt that isn't made isn't counted.
+    claim if result is none { Ledger.start_next never called }
+
     time = @queue_time(now)
     {
       @save_unsaved()
@@ -190,6 +232,14 @@ pub SavedQueue is Queue {
   }
 
   fn finish(edit self, id: Id<Action>, attempt: Int, outcome: Outcome, now: MonotonicTime) {
+    claim never uses Ledger.finish except [SavedQueue.save_endings]
+    claim before SavedQueue.save_endings(_, endings) {
+      endings is [(ended, ending)]
+        and ended == id
+        and ending.attempt == attempt
+        and ending.outcome == outcome
+    }
+
     // As in the ledger, only an attempt's first outcome counts.
     action = @ledger.actions.get(id) else panic("the attempt was started by this queue")
     if not action.is_making(attempt) or @unsaved.has(id) { return }
@@ -204,12 +254,21 @@ pub SavedQueue is Queue {
   }
 
   fn check_promotion(self, release: Str, now: MonotonicTime) fails PromotionRefused {
+    claim if succeeds { Ledger.check_promotion(_, release, _) returned _ }
+    claim if fails refusal { Ledger.check_promotion(_, release, _) failed refusal }
+
     @ledger.check_promotion(release, @queue_time(now))
   }
 
-  fn statuses(self, now: MonotonicTime) -> List<Status> { @ledger.statuses(@queue_time(now)) }
+  fn statuses(self, now: MonotonicTime) -> List<Status> {
+    claim result == @ledger.statuses(@queue_time(now))
+
+    @ledger.statuses(@queue_time(now))
+  }
 
   fn statuses_of(self, release: Str, now: MonotonicTime) -> List<Status> {
+    claim result == @ledger.statuses_of(release, @queue_time(now))
+
     @ledger.statuses_of(release, @queue_time(now))
   }
 }
