@@ -36,6 +36,8 @@ internal fn frame(record: [u8]) -> List<u8> {
 }
 
 fn record_at(contents: [u8], at: Size) -> [u8]? {
+  claim if result is some(record) { at + header_bytes + record.size <= contents.size }
+
   size = try checked_size_at(contents, at)
   record = try contents.slice(at + header_bytes, at + header_bytes + size)
   if contents.le32(at + checked_size_bytes) == crc32c(0, record) { record } else { none }
@@ -51,6 +53,8 @@ internal fn read(contents: [u8], confirmed: Size, replay: fn([u8]) -> Bool) -> S
 
   var end: Size = signature.size
   while record_at(contents, end) is some(record) {
+    decreases contents.size - end
+
     if not replay(record) { fail Damaged { at: end } }
     end += header_bytes + record.size
   }
