@@ -2,13 +2,14 @@
 
 A Stet package for staged rollouts. You register rollback, pause and announcement actions for each canary verdict (`:pass`, `:degraded` or `:failed`). It queues them when a verdict arrives, runs them later with retries, and refuses to promote a release while any of its rollbacks is unfinished or has been abandoned.
 
-For now the queue is in memory, so **a restart forgets its actions and refusals** until you report the verdicts again.
+The queue is saved in a folder, so its verdicts, actions and refusals outlast a restart, a kill or a power cut.
 
 ## Using it
 
-Add it with `stet add PATH acme/verdicthooks`, and write `may use Clock, tasks` below its entry in package.stet.
+Add it with `stet add PATH acme/verdicthooks`, and write `may use files, Clock, Log, tasks` below its entry in package.stet.
 
 ```stet
+import grants
 import runs
 import acme/verdicthooks { Attempt, Hooks, Queue, Retry }
 
@@ -21,7 +22,7 @@ fn promote(release: Str) {
 }
 
 fn main() {
-  with Queue = verdicthooks.new_queue() {
+  with Queue = verdicthooks.open_queue(grants.writable("./verdicts")) {
     runs.keeping(() => {
       var hooks = Hooks()
       retry = Retry { max_attempts: 8, max_delay: 1m, attempt_timeout: 30s }
@@ -37,17 +38,21 @@ fn main() {
 }
 ```
 
+Run it again, and the report is a duplicate, so nothing is rolled back twice. Hooks aren't saved, so register them in each run.
+
 **Give each analysis its own id.** Without ids, a second failure of the same stage can't be told from a repeat of the first, so nothing is rolled back and the release may be promoted. An id is any text, and an empty one is the same as none. An action finds it in `attempt.analysis_id`, and a dashboard in `status.analysis_id`.
 
-`runs.keeping` lets the hooks keep your closures. Put the `with` for `Queue`, and for any port that your actions use, outside it. In an HTTP server, `http.serve` takes its place: make the hooks where you add the routes, and call `run_until_canceled` from `router.background`. If the server uses `cores.each`, **put the `with` for `Queue` outside that too**. Otherwise each core has its own queue, and one may promote a release that another refuses.
+`runs.keeping` lets the hooks keep your closures. Put the `with` for `Queue`, and for any port that your actions use, outside it. In an HTTP server, `http.serve` takes its place: make the hooks where you add the routes, and call `run_until_canceled` from `router.background`. If the server uses `cores.each`, **put the `with` for `Queue` outside that too**. Otherwise only one core can open the folder. With `new_queue`, each would have its own queue, and one might promote a release that another refuses.
 
 demo/main.stet also runs the actions in the background and provides a channel. Try it with `stet run demo/main.stet`.
 
 | Call | What it does |
 |-|-|
+| `open_queue(folder)` | Opens the queue that's saved in a folder, which is created if it's missing. It's closed when its `with` ends. |
+| `new_queue()` | Makes a queue that's only in memory, so **a restart forgets its actions and refusals**. It only needs `may use Clock, tasks`. |
 | `hooks.on(verdict, kind, name, retry, run)` | Registers a `:rollback`, a `:pause` or an `:announcement`. `retry` is optional. |
 | `hooks.announce(verdict, channel, retry)` | Registers an announcement that's posted through the `Channel` port, which you provide. |
-| `hooks.report(release, stage, verdict, analysis_id)` | Queues the verdict's actions. It returns `:accepted`, or `:duplicate` if all four match an earlier report. `analysis_id` is optional. |
+| `hooks.report(release, stage, verdict, analysis_id)` | Queues the verdict's actions. It returns `:accepted`, or `:duplicate` if all four match an earlier report. `analysis_id` is optional. It fails with `NotSaved` if the disk refuses a new verdict. |
 | `hooks.run_due()` | Makes one attempt at each of these hooks' actions that's due, and waits for them. |
 | `hooks.run_until_canceled()` | Runs these hooks' actions as they come due. Give it a task of its own. |
 | `check_promotion(release)` | Fails with the rollbacks that hold the release back. Call it just before each promotion. |
@@ -56,6 +61,14 @@ demo/main.stet also runs the actions in the background and provides a channel. T
 By default an action gets 5 attempts of up to 10 minutes each, and its delay starts at 1 s and doubles. Set `attempt_timeout` to another limit, or to `forever` for none. An attempt that timed out may still have worked, so make your actions safe to repeat, or send `attempt.key()` as an idempotency key.
 
 Tasks, cores and different sets of hooks can share one `Queue`. A runner only takes the actions for which it has a hook of the same verdict, name and kind. Any other waits, untouched, for a runner that has one, and if it's a rollback its release stays refused.
+
+### Restarts and a failing disk
+
+- A report is saved, with all of its actions, before it's answered. An attempt is saved before its hook is called, and an outcome before it's listed or lifts a refusal.
+- An attempt that was running when the program died has failed, with "the program stopped during the attempt". It counts toward the limit, and its next delay starts at the opening that finds it.
+- Time that passes while the program is down counts toward a delay, so a program may open the queue each minute, call `run_due` and exit. If the clock has been set back, a retry waits no longer than its whole delay.
+- While the disk refuses writes, a new report fails and queues nothing, so **make it again, and don't promote that release meanwhile**. No attempt starts, and one that ends stays listed as running until a runner can save its outcome. The reason is logged, `run_due` returns, and `run_until_canceled` tries again each second. Lists and promotion checks go on.
+- `open_queue` fails with `NotOpened`, which is `:in_use`, `:damaged` or `:disk`. It then loses nothing, and it never starts empty instead. Only a last change that looks half written is dropped.
 
 ### Limits
 
@@ -66,6 +79,17 @@ Tasks, cores and different sets of hooks can share one `Queue`. A runner only ta
 - If you call `run_due` in a loop, give every action a short `attempt_timeout`. One that hangs keeps the call from returning until it times out, and meanwhile no retry or new rollback starts. `run_until_canceled` doesn't have this problem.
 - A timeout only interrupts waits. An action that computes without waiting runs to its end, and holds up the others on its core.
 - Canceling a runner fails the attempts that it's making, and they count toward their limits, since they may have had their effect. So don't run one under a short deadline.
+
+A saved queue has these too:
+
+- Only one program can have the folder open, even just to list actions or check a promotion. It needs a disk whose locks and syncs work.
+- Each report takes one sync of the disk, and each attempt two. Meanwhile the queue is locked and that core runs nothing else, so a disk that hangs holds up lists and promotion checks too.
+- Nothing is ever removed. The folder grows by about 100 bytes and the error's text for each attempt, and opening reads all of it. On our machine, 100,000 actions opened in 0.1 s with one attempt each, and in 1.1 s with 20 each.
+- An attempt that worked is made again if the program dies before its outcome is saved, or is abandoned if that was its last. So make your actions safe to repeat.
+- If the clock is set while the queue is open, and nothing is saved after that, the next opening takes the change for time spent down.
+- After a crash, opening may have to copy the queue's file, and fails if the disk refuses that.
+- If the disk refuses a change and then refuses to remove it too, a restart may find it. A report that failed is then a duplicate, with all of its actions, and a start counts as an interrupted attempt.
+- There's no tool to repair a damaged queue. Back up and restore the whole folder, and only while it's closed.
 
 ## Testing your hooks
 
@@ -92,9 +116,36 @@ test "the announcement outlasts an outage" with verdicthooks {
 }
 ```
 
+To test a restart, open a queue on std's fake disk. The end of its `with` is as good as a kill, and `Disk.restart` adds a power cut. `Clock.advance` lets time pass, and `Clock.set` changes only the time of day.
+
+```stet
+import error
+import system { FakeDisk }
+
+test "a retry's delay runs on while the program is down"
+    with verdicthooks, Fs, Disk, FileInfo, FileControl = FakeDisk.new() {
+  with Queue = verdicthooks.open_queue(grants.writable("./verdicts")) {
+    runs.keeping(() => {
+      var hooks = Hooks()
+      hooks.on(:failed, :rollback, "undo", Retry { first_delay: 60s }, _ => fail error.other("busy"))
+      hooks.report("api-2.4", "10%", :failed)
+      hooks.run_due()
+    })
+  }
+
+  Disk.restart(0)
+  Clock.advance(20s)
+
+  with Queue = verdicthooks.open_queue(grants.writable("./verdicts")) {
+    expect verdicthooks.actions()[0].next_attempt_in == 40s
+    expect verdicthooks.check_promotion("api-2.4") fails verdicthooks.PromotionRefused { .. }
+  }
+}
+```
+
 ## What's proved
 
-These are proved of the queue, which keeps the records and makes each decision:
+These are proved of the queue's ledger, which keeps the records and makes each decision. A queue in memory passes each call straight to it. A saved queue passes on its promotion checks and lists, and its changes once they're saved.
 
 - It refuses a promotion exactly when that release has a rollback, under any id, that hasn't succeeded. The refusal lists each such rollback, and no other action.
 - A new verdict queues one action for each that it's given, and a repeated one changes nothing. A verdict only counts as a repeat if that same one was reported before, with the same id.
@@ -105,6 +156,14 @@ These are proved of the queue, which keeps the records and makes each decision:
 - An action is done only once an attempt has been recorded as a success, and abandoned only once its attempts are used up. It stays listed, with its last error.
 - Each field of a `Status` is true to its action. The full list has every action in order, and a release's list has all of its actions and no others.
 
+These are proved of a saved queue:
+
+- It only accepts a verdict once it has saved that verdict and all of its actions as one change. A report that fails queues nothing.
+- It only gives a runner an attempt once it has saved that start, and doesn't count one whose start it couldn't save.
+- It only records an outcome once it has saved a change that has it. That this names the right action is only tested.
+- A save only succeeds once its change has been written, in a form that decodes to the same change, and the disk has confirmed a sync. Cleaning up after a failed one never cuts off an earlier one.
+- Reading the file never drops anything that's noted as saved whole, and restoring one change never takes back a verdict, a counted attempt or an outcome that an earlier one restored.
+
 These are proved of the calls around the queue:
 
 - `on` and `announce` register the verdict, kind, name and retry that they're given, and fail exactly when that verdict already has the name.
@@ -114,7 +173,7 @@ These are proved of the calls around the queue:
 - One call of `run_due` only starts what was due at a single reading of the clock.
 - An announcement only posts to its own channel, and a post fails unless the channel says that it was posted.
 
-No index, sum or lookup in the package can panic, apart from explicit checks that a finished attempt came from the same queue, and that a runner has the hook for an action that the queue gave it.
+No index, sum or lookup in the package can panic, apart from explicit checks that a finished attempt came from the same queue, that a runner has the hook for an action that the queue gave it, and that a saved queue's file is under 2^56 bytes.
 
 ### Where the proofs stop
 
@@ -128,11 +187,13 @@ No index, sum or lookup in the package can panic, apart from explicit checks tha
 - That a hook runs your closure, or makes its post, once for each attempt, that a success is recorded as one, and that a failure, a panic, a timeout or a cancel is recorded as a failed attempt.
 - That an attempt's time limit applies to every kind of action, and is 10 minutes by default.
 - That the runners keep asking for work, wake on time and otherwise stay idle, and that a runner starts an action while others hang in a wait. That's tried with 10,000 of them.
+- That opening restores just what was there, after a kill or a power cut at any point, and tells damage from a half-written change. So the rules that span a restart are tested, and not proved.
+- A saved queue's times, including time spent down and a clock that's set back, its interrupted attempts, its lock, and how its runners outlast a failing disk.
 - Sharing a queue among tasks and cores.
 - The order of actions that are due together, and the order in a refusal or a release's list, where none is repeated.
 - That `Attempt.key` tells actions apart, the JSON of a `Status`, the wording of messages, and the fakes.
 
-The tests include comparisons with a plain model of two sets of hooks on one queue, and with a worked-out timeline of every attempt on up to three cores.
+The tests include comparisons with a plain model of two sets of hooks on one queue, in memory and across restarts, and with a worked-out timeline of every attempt on up to three cores. Others cut the power or refuse a write at each point of a run, and test/saved.sh kills a real process.
 
 ### What's checked at run time
 

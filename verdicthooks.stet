@@ -228,7 +228,8 @@ pub fn Hooks.report(
 // Makes one attempt at each action that's due now and has a hook here, and returns when they have
 // all ended. They run side by side, but one that hangs keeps this from returning until it times
 // out, and so holds up the retries that your next call would make. Give each a short
-// `attempt_timeout`, or use `run_until_canceled`.
+// `attempt_timeout`, or use `run_until_canceled`. If a saved queue's disk refuses a write, that's
+// logged, and the rest is left for the next call.
 pub fn Hooks.run_due(self) uses Queue, Clock, tasks {
   claim Hooks.run_due_at.calls.size == 1
   claim never uses Queue.start_next except [Hooks.run_due_at]
