@@ -154,6 +154,8 @@ fn Ledger.first_appointment(self, keys: [HookKey]) -> Appointment? {
   var first: Appointment? = none
   for at, key in keys {
     invariant if first is some(earliest) { @is_on_top(keys, earliest) }
+
+    // No schedule that has been looked at starts earlier.
     invariant every seen in keys[..at] {
       if @top_of(seen) is some(top) { first is some(earliest) and not is_earlier(top, earliest) }
     }
