@@ -158,9 +158,23 @@ test "a refusal at each point of a program takes nothing back, even after a powe
   expect_recovery()
 }
 
+// A simulation may also say that the lock is taken, as if another program had the folder open.
+fn run_unless_in_use() {
+  run_program() catch failure {
+    expect failure is NotOpened(:in_use)
+    expect Disk.lock.calls.last()?.result is some(:failed(:busy))
+  }
+}
+
 test "simulated kills and disk faults take nothing back" {
-  simulate(() => sim.with_crashes(() => run_program() catch failure { panic("{failure}") }))
+  simulate(() => sim.with_crashes(run_unless_in_use))
   Disk.restart(Sim.below(4))
+  expect_recovery()
+}
+
+test "a program that's refused the lock leaves the queue to the next one" {
+  simulate(replay: "error(Disk.lock, 1, failed(busy))", run_unless_in_use)
+  expect not Fs.files.has("state/queue/queue")
   expect_recovery()
 }
 
