@@ -1,7 +1,7 @@
 # Notes
 
 ## Open questions
-None.
+1. May a wait make a delay shorter than the one before it? "Retry when the service says to" puts a wait in place of the usual delay, "later or sooner", but doesn't lift rule 4, which is from SPEC.md. For now rule 4 wins, so after a delay of 60 s, a wait of 20 s counts as 60 s. A wait still brings a retry sooner than doubling would.
 
 ## Rules that must always hold
 1. A release is never promoted while one of its rollbacks, under any analysis id, is unfinished or has failed for good, and nothing else holds it back.
@@ -14,6 +14,8 @@ None.
 8. A crash takes back nothing that a saved queue has answered or shown: no accepted verdict, counted attempt or outcome.
 9. A restart of a saved queue never lets a refused release through before its rollbacks have succeeded.
 10. However many restarts there are, no action of a saved queue is attempted past its limit, or again once it's been listed as done.
+11. Once a failure with a wait is listed, that action isn't attempted again until the wait is over, up to its longest delay.
+12. An action that never asks for a wait gets its first delay, and then twice the one before, up to its longest.
 
 ## Other rules
 - Two reports are the same verdict only if their release, stage, verdict and analysis id all match. Names and ids are compared exactly.
@@ -27,6 +29,10 @@ None.
 - A verdict's actions need different names, and `announce` names its action after the channel.
 - A runner's actions start in the order they come due, and then in the order they were registered and queued. None waits for another to end.
 - A delay is counted from the end of the failed attempt, on the monotonic clock, and has no jitter.
+- An action may fail with a wait, and a channel may refuse a post with one. That wait is the next delay, but is raised to the action's first delay and to the delay before it, and cut to its longest. Doubling goes on from the delay that results.
+- A failure with a wait is otherwise like any other: its reason is the last error, it counts, and at the last attempt the action is abandoned.
+- A wait counts even if its attempt has timed out or been canceled. The last error then says so before the reason, as for any failure.
+- Only `RetryAfter` and a channel's `:retry_after` ask for a wait. One that std's `error.Error` carries is ignored unless the action passes it on.
 - An attempt's time limit applies to every kind of action. It's 10 minutes, unless the action was registered with another or with none.
 - An attempt has failed if it panics, or if a timeout or a cancel interrupts it, even if the action then returns normally. That counts toward the limit, even after a cancel, since it may have had its effect. A panic's message is logged, and isn't kept as the last error.
 - A runner leaves an action that it has no hook for exactly as it is, and isn't delayed or kept busy by it. That action stays listed, and if it's a rollback, still refuses promotion.
@@ -40,6 +46,7 @@ None.
 - A report is answered once its verdict and all of its actions are saved, as one change. An attempt is saved as counted before its hook is called, and an outcome before it's listed or lifts a refusal.
 - An attempt that was running when the program died has failed, with "the program stopped during the attempt". It counts once toward the limit, and its next delay is counted from the opening that finds it.
 - The time that the program was down is the time of day at the opening less that of the last save. It counts toward every delay, and what came due meanwhile keeps its order. If it's negative, it counts as none, and delays go on from that opening.
+- A wait is saved with its outcome, and outlasts a restart like any delay. Folders from before there were waits open with the same actions and times.
 - While the queue is open, setting the clock moves nothing.
 - While the disk refuses writes, a new report fails with the reason and queues nothing, and no attempt is made or counted. A repeat is still answered as a duplicate, and lists and promotion checks go on.
 - An attempt whose outcome can't be saved stays listed as running. Any runner saves that outcome later, even one without its hook, and its delay is still counted from the attempt's end.
