@@ -24,7 +24,19 @@ internal data Plan { name: Text, kind: Kind, retry: Retry }
 // What a hook has to match in order to run an action.
 internal data HookKey { verdict: Verdict, name: Text, kind: Kind }
 
-internal type Outcome = success | failure(Text)
+// This is saved, so a wait has a case of its own, and old folders' failures read as they did.
+internal type Outcome = success | failure(Text) | failure_with_wait(Text, Duration)
+
+internal fn Outcome.error(self) -> Str? {
+  match self {
+    :success => none
+    :failure(error) | :failure_with_wait(error, _) => error
+  }
+}
+
+internal fn Outcome.wait(self) -> Duration? {
+  if self is :failure_with_wait(_, wait) { wait } else { none }
+}
 
 // A waiting action holds the time when its next attempt is due.
 internal type Progress = waiting(MonotonicTime) | running | done | abandoned
@@ -96,15 +108,20 @@ internal fn Action.finish(edit self, take outcome: Outcome, now: MonotonicTime) 
   require @progress is :running
   claim @attempts == old @attempts
   claim (@progress is :done) == (old outcome is :success)
-  claim @last_error == if old outcome is :failure(error) { some(error) } else { old @last_error }
-  claim if old outcome is :failure(_) and @attempts < @plan.retry.max_attempts {
-    @progress == :waiting(now + @delay) and @delay == @plan.retry.next_delay(old @delay)
+  claim @last_error == match old outcome {
+    :success => old @last_error
+    :failure(error) | :failure_with_wait(error, _) => some(error)
+  }
+
+  claim if old outcome is not :success and @attempts < @plan.retry.max_attempts {
+    @progress == :waiting(now + @delay)
+      and @delay == @plan.retry.next_delay(old @delay, (old outcome).wait())
   }
 
   // A service that's failing is never called again without a pause.
   claim if @progress is :waiting(_) { @delay >= @plan.retry.first_delay }
 
-  :failure(error) = outcome else {
+  error = outcome.error() else {
     @progress = :done
     return
   }
@@ -113,7 +130,7 @@ internal fn Action.finish(edit self, take outcome: Outcome, now: MonotonicTime) 
   if @attempts == @plan.retry.max_attempts {
     @progress = :abandoned
   } else {
-    @delay = @plan.retry.next_delay(@delay)
+    @delay = @plan.retry.next_delay(@delay, outcome.wait())
     @progress = :waiting(now + @delay)
   }
 }

@@ -251,12 +251,12 @@ internal fn Ledger.finish(
     action = @actions.at(id)
     if earlier.progress is not :running or earlier.attempts != attempt {
       action == earlier
-    } else if outcome is :failure(error) {
+    } else if outcome is :failure(error) | :failure_with_wait(error, _) {
       action.last_error == error
         and if earlier.attempts == earlier.plan.retry.max_attempts {
           action.progress is :abandoned
         } else {
-          action.delay == earlier.plan.retry.next_delay(earlier.delay)
+          action.delay == earlier.plan.retry.next_delay(earlier.delay, outcome.wait())
             and action.progress == :waiting(now + action.delay)
         }
     } else {

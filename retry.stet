@@ -1,6 +1,7 @@
 // How often an action is attempted, and how long it waits in between.
 
 // The delay starts at `first_delay`, and doubles after each failure until it reaches `max_delay`.
+// A failure may ask for a wait instead, which is kept within the same bounds.
 // `max_attempts` counts the first attempt too, and `attempt_timeout` limits each one's waits. For
 // no limit, set it to `forever`.
 pub data Retry {
@@ -10,12 +11,27 @@ pub data Retry {
   attempt_timeout: Duration = 10m,
 } where max_attempts >= 1, 0s < first_delay <= max_delay, attempt_timeout > 0s
 
-// Returns the delay that follows `previous`, which is 0s before the first retry.
-internal fn Retry.next_delay(self, previous: Duration) -> Duration {
+// Returns the delay that follows `previous`, which is 0s before the first retry. `wait` is what the
+// failure asked for, if anything.
+internal fn Retry.next_delay(self, previous: Duration, wait: Duration? = none) -> Duration {
   claim @first_delay <= result <= @max_delay
-  claim if previous < @max_delay { result > previous } else { result == @max_delay }
-  claim if previous == 0s { result == @first_delay }
-  claim if previous >= @first_delay { result == min(previous + previous, @max_delay) }
+  claim result >= min(previous, @max_delay)
+  claim if wait is none {
+    if previous < @max_delay { result > previous } else { result == @max_delay }
+  }
 
-  (previous * 2).clamp(@first_delay, @max_delay)
+  claim if wait is none and previous == 0s { result == @first_delay }
+  claim if wait is none and previous >= @first_delay {
+    result == min(previous + previous, @max_delay)
+  }
+
+  // A wait is honored as far as it can be, and only those two floors ever add to it.
+  claim if wait is some(asked) {
+    result >= min(asked, @max_delay)
+      and (result <= asked or result == @first_delay or result == previous)
+  }
+
+  // Even a wait never makes a delay shorter than the one before.
+  delay = if wait is some(asked) { max(asked, previous) } else { previous * 2 }
+  delay.clamp(@first_delay, @max_delay)
 }

@@ -36,3 +36,11 @@ test "a retry that couldn't work panics when it's made" {
     attempt_timeout,
   }) fails tasks.StopReport { .. }
 }
+
+test "a wait replaces the doubled delay, within the first, the previous and the longest" {
+  retry = Retry { first_delay: 10s, max_delay: 100s }
+  expect [-forever, 0s, 9s, 11s, 100s, 101s, forever].map(wait => retry.next_delay(0s, wait))
+    == [10s, 10s, 10s, 11s, 100s, 100s, 100s]
+  expect [0s, 29s, 30s, 31s, 61s].map(wait => retry.next_delay(30s, wait))
+    == [30s, 30s, 30s, 31s, 61s]
+}

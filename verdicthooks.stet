@@ -73,6 +73,15 @@ pub fn Attempt.key(self) -> Text {
   key
 }
 
+// An action fails with this to say when it should be tried again, as a service that limits its
+// callers does. `wait` takes the place of the usual delay. It counts as no less than the action's
+// `first_delay` or its previous delay, and no more than its `max_delay`.
+pub data RetryAfter { reason: Text, wait: Duration }
+
+RetryAfter is Shown {
+  fn text(self) -> Text { @reason }
+}
+
 // The team's chat, which you provide if you call `Hooks.announce`. `key` is `Attempt.key`.
 pub port Channel {
   post(channel: Str, message: Str, key: Str) within forever -> posted | refused(Text)
@@ -127,14 +136,15 @@ pub fn Hooks.new() -> Hooks {
 }
 
 // Registers `run` for every `verdict` that's reported from now on. An attempt succeeds if `run`
-// returns. If it fails, the failure's text is kept as the action's last error.
+// returns. If it fails, the failure's text is kept as the action's last error. To choose the
+// time of the next attempt too, fail with `RetryAfter`.
 pub fn Hooks.on<E: Shown>(
   edit self,
   verdict: Verdict,
   kind: Kind,
   name: Str,
   retry: Retry = Retry {},
-  run: concurrent fn(Attempt) fails E,
+  run: concurrent fn(Attempt) fails RetryAfter | E,
 ) fails NameTaken {
   from run
   claim fails == (old @hooks).any(hook => hook.is_for(verdict, name))
@@ -148,7 +158,13 @@ pub fn Hooks.on<E: Shown>(
     verdict,
     plan: Plan { name, kind, retry },
     run: attempt => {
-      run(attempt) catch failure { return :failure("{failure}") }
+      run(attempt) catch failure {
+        return match failure {
+          RetryAfter { reason, wait } => :failure_with_wait(reason, wait)
+          else => :failure("{failure}")
+        }
+      }
+
       :success
     },
   })
@@ -359,7 +375,11 @@ fn Hooks.attempt(self, action: Action) -> Outcome {
     // An action that ignores an interrupted wait returns with its work half done.
     :cut_short(outcome) => {
       why = if tasks.is_canceled() { "the attempt was canceled" } else { "the attempt timed out" }
-      :failure(if outcome is :failure(error) { "{why}: {error}" } else { why })
+      match outcome {
+        :success => :failure(why)
+        :failure(error) => :failure("{why}: {error}")
+        :failure_with_wait(error, wait) => :failure_with_wait("{why}: {error}", wait)
+      }
     }
   }
 }

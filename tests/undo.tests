@@ -1,9 +1,9 @@
-// What the tests of a saved queue share: a folder, and a rollback named "undo".
+// What the tests of waits and of a saved queue share: a folder, and a rollback named "undo".
 
 import error
 import grants
 import runs
-import verdicthooks { Attempt, Hooks, PromotionRefused, Receipt, Retry, Status }
+import verdicthooks { Attempt, Hooks, PromotionRefused, Receipt, Retry, RetryAfter, Status }
 
 pub port Traffic {
   undo(attempt: Attempt)
@@ -20,7 +20,7 @@ pub fn report(release: Str = "api-2.4", id: Str = "run-1", retry: Retry = Retry 
 }
 
 // Runs what's due, with a hook that calls `Traffic.undo` and then `act`.
-pub fn run_due<E: Shown>(retry: Retry = Retry {}, act: concurrent fn() fails E) {
+pub fn run_due<E: Shown>(retry: Retry = Retry {}, act: concurrent fn() fails RetryAfter | E) {
   runs.keeping(() => {
     var hooks = Hooks()
     hooks.on(:failed, :rollback, "undo", retry, attempt => {
@@ -34,6 +34,7 @@ pub fn run_due<E: Shown>(retry: Retry = Retry {}, act: concurrent fn() fails E) 
 
 pub fn succeed() {}
 pub fn be_busy() { fail error.other("busy") }
+pub fn ask_for(wait: Duration, reason: Str = "rate limited") { fail RetryAfter { reason, wait } }
 
 // Returns the status of a release's only action, as in "is done, attempts: 1 of 5".
 pub fn undo_of(release: Str = "api-2.4") -> Text {
