@@ -2,6 +2,7 @@
 
 ## Open questions
 1. May a wait make a delay shorter than the one before it? "Retry when the service says to" puts a wait in place of the usual delay, "later or sooner", but doesn't lift rule 4, which is from SPEC.md. For now rule 4 wins, so after a delay of 60 s, a wait of 20 s counts as 60 s. A wait still brings a retry sooner than doubling would.
+2. Does "need no change" cover code that calls `Channel.post` itself? Every provider of `Channel` builds as it was, but a `match` that names each of `post`'s answers needs an arm for `:retry_after`, and the compiler says where. Avoiding that would mean hiding the wait in the reason's text, or passing it outside the answer.
 
 ## Rules that must always hold
 1. A release is never promoted while one of its rollbacks, under any analysis id, is unfinished or has failed for good, and nothing else holds it back.

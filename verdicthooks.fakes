@@ -21,12 +21,19 @@ pub ManualClock is Clock {
 pub data Post { channel: Text, message: Text, key: Text }
 
 // A channel that lists what's posted in `Channel.posts`. It refuses every post for as long as
-// `Channel.outage` holds a reason.
-pub shared type FakeChannel { pub readonly posts: List<Post> = [], pub outage: Text? = none }
+// `Channel.outage` holds a reason. Those refusals ask for `Channel.outage_wait`, if that's set.
+pub shared type FakeChannel {
+  pub readonly posts: List<Post> = [],
+  pub outage: Text? = none,
+  pub outage_wait: Duration? = none,
+}
 
 pub FakeChannel is Channel {
   fn post(edit self, channel: Str, message: Str, key: Str) -> Channel.post {
-    if @outage is some(reason) { return :refused(reason) }
+    if @outage is some(reason) {
+      return if @outage_wait is some(wait) { :retry_after(reason, wait) } else { :refused(reason) }
+    }
+
     @posts.push(Post { channel, message, key })
     :posted
   }

@@ -83,8 +83,10 @@ RetryAfter is Shown {
 }
 
 // The team's chat, which you provide if you call `Hooks.announce`. `key` is `Attempt.key`.
+// `retry_after` is a refusal that also says when to come back, as `RetryAfter` does.
 pub port Channel {
-  post(channel: Str, message: Str, key: Str) within forever -> posted | refused(Text)
+  post(channel: Str, message: Str, key: Str) within forever
+    -> posted | refused(Text) | retry_after(reason: Text, wait: Duration)
 }
 
 data NotPosted { reason: Text }
@@ -187,7 +189,7 @@ pub fn Hooks.announce(edit self, verdict: Verdict, channel: Str, retry: Retry = 
   @on(verdict, :announcement, channel, retry, attempt => post_verdict(channel, attempt))
 }
 
-fn post_verdict(channel: Str, attempt: Attempt) fails NotPosted {
+fn post_verdict(channel: Str, attempt: Attempt) fails NotPosted | RetryAfter {
   claim Channel.post.calls.size == 1
   claim before Channel.post(to, _, key) { to == channel and key == attempt.key() }
   claim succeeds == Channel.post returned :posted
@@ -196,6 +198,7 @@ fn post_verdict(channel: Str, attempt: Attempt) fails NotPosted {
   match Channel.post(channel, message, attempt.key()) {
     :posted => {}
     :refused(reason) => fail NotPosted { reason }
+    :retry_after(reason, wait) => fail RetryAfter { reason, wait }
     :timed_out | :canceled | :malformed => fail NotPosted { reason: "the channel didn't answer" }
   }
 }

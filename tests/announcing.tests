@@ -1,4 +1,5 @@
 import runs
+import tasks
 import verdicthooks { AnalysisId, Attempt, Channel, Hooks, Post, Retry, Verdict, actions }
 
 with verdicthooks
@@ -26,6 +27,53 @@ test "an announcement is posted once the channel is back" {
       key: "api-2.4/10%25/degraded/%23releases",
     },
   ]
+}
+
+test "an announcement waits as long as its channel says to" {
+  runs.keeping(() => {
+    var hooks = Hooks()
+    hooks.announce(:failed, "#releases")
+    hooks.report("api-2.4", "10%", :failed)
+
+    Channel.outage = "rate limited"
+    Channel.outage_wait = 60s
+    hooks.run_due()
+    expect actions()[0].next_attempt_in == 60s and actions()[0].last_error == "rate limited"
+
+    Channel.outage = none
+    Clock.advance(60s - 1us)
+    hooks.run_due()
+    expect Channel.posts.is_empty()
+
+    Clock.advance(1us)
+    hooks.run_due()
+  })
+
+  expect Channel.posts.size == 1 and actions()[0].state is :done and actions()[0].attempts == 2
+}
+
+// This only answers once it has been interrupted.
+type LateChannel {}
+
+LateChannel is Channel {
+  fn post(self, _channel: Str, _message: Str, _key: Str) -> Channel.post {
+    _ = tasks.sleep(forever)
+    :retry_after("rate limited", 60s)
+  }
+}
+
+test "a channel's wait counts even if the post has timed out or been canceled" {
+  (limit, why) = each((1h, "the attempt timed out"), (1m, "the attempt was canceled"))
+  with Channel = LateChannel {} {
+    runs.keeping(() => {
+      var hooks = Hooks()
+      hooks.announce(:failed, "#releases")
+      hooks.report("api-2.4", "10%", :failed)
+      tasks.limit_waits(limit, () => hooks.run_due())
+    })
+  }
+
+  expect actions()[0].next_attempt_in == 60s and actions()[0].last_error == "{why}: rate limited"
 }
 
 test "each verdict is posted in its own channels, with its release and stage" {
