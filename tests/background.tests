@@ -4,8 +4,12 @@ import cores
 import error
 import runs
 import sim
+import system { FakeDisk, FakeLog }
 import tasks
-import verdicthooks { Hooks, PromotionRefused, Queue, Receipt, Retry, actions, check_promotion }
+import verdicthooks {
+  Hooks, PromotionRefused, Queue, Receipt, Retry, actions, check_promotion, open_queue,
+}
+import ./undo { ask_for, folder }
 
 locked port Calls = CallLog { add, of }
 
@@ -51,6 +55,42 @@ test "a sleeping runner wakes for each retry and each new verdict" {
   })
 
   expect seconds_of("api", start) == [5, 16, 37] and seconds_of("web", start) == [8, 19, 40]
+}
+
+test "a runner wakes when a wait is over, on a queue that was saved a day ago"
+    with Fs, Disk, FileInfo, FileControl = FakeDisk.new(), Log = FakeLog.new() {
+  sim.set_max_delay(0ms)
+  with Queue = open_queue(folder()) {
+    _ = runs.keeping(() => Hooks().report("web-1.0", "10%", :pass))
+  }
+
+  _ = tasks.sleep(24h)
+  start = Clock.monotonic()
+  with Queue = open_queue(folder()) {
+    runs.keeping(() => {
+      var hooks = Hooks()
+      hooks.on(:failed, :rollback, "undo", Retry { first_delay: 10s }, attempt => {
+        Calls.add(Call {
+          release: attempt.release,
+          number: attempt.number,
+          time: Clock.monotonic(),
+        })
+
+        if attempt.number == 1 { ask_for(30s) }
+      })
+
+      tasks.cancel_when(
+        () => {
+          _ = tasks.sleep(5s)
+          hooks.report("api-2.4", "10%", :failed)
+          _ = tasks.sleep(1h)
+        },
+        () => hooks.run_until_canceled(),
+      )
+    })
+
+    expect seconds_of("api-2.4", start) == [5, 35] and actions()[0].state is :done
+  }
 }
 
 test "a runner that has been idle for a year still wakes, and a retry can be weeks away" {

@@ -2,7 +2,7 @@
 
 import system { FakeDisk, FakeLog }
 import verdicthooks { ManualClock, Queue, Retry, open_queue }
-import ./undo { Traffic, be_busy, folder, is_refused, report, run_due, succeed, undo_of }
+import ./undo { Traffic, ask_for, be_busy, folder, is_refused, report, run_due, succeed, undo_of }
 
 with verdicthooks, Fs, Disk, FileInfo, FileControl = FakeDisk.new(), Log = FakeLog.new()
 
@@ -41,6 +41,27 @@ test "a delay runs on while the program is down, and the action keeps its retry 
 
   with Queue = open_queue(folder()) {
     expect undo_of() == "is abandoned, attempts: 3 of 3, last error: busy" and is_refused()
+  }
+}
+
+test "a wait runs on while the program is down, and doubling goes on from it" {
+  Clock.set(noon)
+  with Queue = open_queue(folder()) {
+    _ = report(retry: Retry { first_delay: 10s })
+    run_due(() => ask_for(5m))
+  }
+
+  Disk.restart(0)
+  Clock.set(noon + 2m)
+  with Queue = open_queue(folder()) {
+    expect undo_of() == "is retrying in {3m}, attempts: 1 of 5, last error: rate limited"
+    Clock.advance(3m)
+    run_due(be_busy)
+  }
+
+  Clock.set(noon + 6m)
+  with Queue = open_queue(folder()) {
+    expect undo_of() == "is retrying in {9m}, attempts: 2 of 5, last error: busy"
   }
 }
 

@@ -5,7 +5,7 @@ import sim
 import system { FakeDisk, FakeLog }
 import tasks
 import verdicthooks { Hooks, NotSaved, Queue, Retry, actions, open_queue }
-import ./undo { Traffic, be_busy, folder, is_refused, report, run_due, succeed, undo_of }
+import ./undo { Traffic, ask_for, be_busy, folder, is_refused, report, run_due, succeed, undo_of }
 
 with Fs, Disk, FileInfo, FileControl = FakeDisk.new(), Log = FakeLog.new()
 
@@ -98,6 +98,22 @@ test "a failure that's saved late keeps its error, and its delay runs from the a
     mend_disk()
     runs.keeping(() => Hooks().run_due())
     expect undo_of() == "is retrying in 40s, attempts: 1 of 5, last error: busy"
+  }
+}
+
+test "a wait that's saved late runs from the attempt's end too" {
+  sim.set_max_delay(0ms)
+  with Queue = open_queue(folder()) {
+    _ = report()
+    run_due(() => {
+      refuse(:full)
+      ask_for(45s)
+    })
+
+    _ = tasks.sleep(20s)
+    mend_disk()
+    run_due(succeed)
+    expect undo_of() == "is retrying in 25s, attempts: 1 of 5, last error: rate limited"
   }
 }
 

@@ -7,7 +7,7 @@ import verdicthooks {
   Hooks, Kind, NotOpened, NotSaved, PromotionRefused, Queue, Retry, Status, actions,
   check_promotion, open_queue,
 }
-import ./undo { Traffic, be_busy, folder, is_refused, report, run_due, succeed, undo_of }
+import ./undo { Traffic, ask_for, be_busy, folder, is_refused, report, run_due, succeed, undo_of }
 
 with verdicthooks, Fs, Disk, FileInfo, FileControl = FakeDisk.new()
 
@@ -49,6 +49,16 @@ test "any retry settings come back, with the delay and the error" (retry: Retry,
   before = with Queue = open_queue(folder()) {
     _ = report(retry: retry)
     run_due(() => fail Broken { why })
+    actions()
+  }
+
+  with Queue = open_queue(folder()) { expect actions() == before and before[0].last_error == why }
+}
+
+test "any wait comes back, with its reason" (retry: Retry, wait: Duration, why: Text) {
+  before = with Queue = open_queue(folder()) {
+    _ = report(retry: retry)
+    run_due(() => ask_for(wait, why))
     actions()
   }
 

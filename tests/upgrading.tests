@@ -3,7 +3,7 @@
 import codec
 import system { FakeDisk }
 import verdicthooks { Queue, open_queue }
-import ./undo { Traffic, be_busy, folder, is_refused, run_due, undo_of }
+import ./undo { Traffic, ask_for, be_busy, folder, is_refused, run_due, undo_of }
 
 with verdicthooks, Fs, Disk, FileInfo, FileControl = FakeDisk.new()
 
@@ -31,5 +31,19 @@ test "an old folder opens with the same action and times" {
     Clock.advance(6s)
     run_due(be_busy)
     expect undo_of() == "is retrying in 20s, attempts: 2 of 5, last error: busy"
+  }
+}
+
+test "an action in an old folder can ask for a wait" {
+  restore_old_folder()
+  Clock.set(noon + 4s)
+  with Queue = open_queue(folder()) {
+    Clock.advance(6s)
+    run_due(() => ask_for(45s))
+  }
+
+  Clock.set(noon + 15s)
+  with Queue = open_queue(folder()) {
+    expect undo_of() == "is retrying in 40s, attempts: 2 of 5, last error: rate limited"
   }
 }
