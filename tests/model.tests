@@ -7,7 +7,7 @@ import runs
 import system { FakeDisk, FakeLog }
 import tasks
 import verdicthooks {
-  Attempt, Hooks, Kind, PromotionRefused, Queue, Receipt, Retry, State, Verdict,
+  Attempt, Hooks, Kind, PromotionRefused, Queue, Receipt, Retry, RetryAfter, State, Verdict,
 }
 
 with verdicthooks, Fs, Disk, FileInfo, FileControl = FakeDisk.new(), Log = FakeLog.new()
@@ -32,6 +32,7 @@ table Analysis | id: Text? {
 }
 
 type Few = Int where 1 <= it <= 4
+type Wait = Int where -1 <= it <= 18
 
 data Registration {
   verdict: Verdict,
@@ -40,6 +41,7 @@ data Registration {
   first_success: Few,
   first_delay_seconds: Few,
   max_delay_factor: Few,
+  wait_seconds: [Wait?; 4],  // What each attempt asks for, if it fails.
 }
 
 type Registrations = List<Registration> where 1 <= it.size <= 6
@@ -55,6 +57,7 @@ data Job {
   name: Text,
   registration: Registration,
   due: Int,
+  delay: Int = 0,
   attempts: Int = 0,
   state: State = :queued,
   last_error: Text? = none,
@@ -131,15 +134,24 @@ fn Model.run(edit self, team: Team, all: [Registration], is_killed: Bool = false
       continue
     }
 
-    job.fail_at(@now, "failure {job.attempts}")
+    job.fail_at(@now, "failure {job.attempts}", all[hook].wait_seconds[job.attempts - 1])
   }
 }
 
-fn Job.fail_at(edit self, now: Int, why: Str) {
+fn Job.fail_at(edit self, now: Int, why: Str, wait: Int? = none) {
   @last_error = why
   @state = if @attempts == @registration.max_attempts { :abandoned } else { :retrying }
-  factor = min(Int(2).pow(@attempts - 1), @registration.max_delay_factor)
-  @due = now + @registration.first_delay_seconds * factor
+  first = @registration.first_delay_seconds
+  longest = first * @registration.max_delay_factor
+  if wait is some(seconds) {
+    if seconds > @delay { @delay = seconds }
+    if @delay < first { @delay = first }
+  } else {
+    @delay = if @attempts == 1 { first } else { @delay + @delay }
+  }
+
+  if @delay > longest { @delay = longest }
+  @due = now + @delay
 }
 
 fn Model.restart(edit self, downtime_seconds: Int) {
@@ -164,7 +176,12 @@ fn hooks_for(team: Team, registrations: [Registration], meanwhile: concurrent fn
     hooks.on(rules.verdict, rules.kind, name_at(registrations, index), retry, attempt => {
       Effects.happened(Call { team, hook: index, attempt })
       meanwhile()
-      if attempt.number < rules.first_success { fail error.other("failure {attempt.number}") }
+      if attempt.number >= rules.first_success { return }
+      if rules.wait_seconds[attempt.number - 1] is some(seconds) {
+        fail RetryAfter { reason: "failure {attempt.number}", wait: 1s * seconds }
+      }
+
+      fail error.other("failure {attempt.number}")
     })
   }
 

@@ -6,10 +6,11 @@ import error
 import runs
 import sim
 import tasks
-import verdicthooks { Hooks, PromotionRefused, Queue, Retry, State, Verdict }
+import verdicthooks { Hooks, PromotionRefused, Queue, Retry, RetryAfter, State, Verdict }
 
 type Few = Int where 1 <= it <= 3
 type Seconds = Int where 0 <= it <= 4
+type Wait = Int where 0 <= it <= 9
 
 data Rollback {
   verdict: Verdict,
@@ -17,7 +18,8 @@ data Rollback {
   first_success: Few,
   first_delay_seconds: Few,
   work_seconds: Seconds,
-  is_cut_short: Bool,  // If so, its timeout is 500 ms less than its work takes.
+  is_cut_short: Bool,        // If so, its timeout is 500 ms less than its work takes.
+  wait_seconds: [Wait?; 3],  // What each attempt asks for, if it fails.
 }
 
 data Arrival { wait_seconds: Seconds, release: Few, verdict: Verdict }
@@ -39,6 +41,14 @@ fn Rollback.work(self) -> Duration { 1s + 1s * @work_seconds }
 
 fn Rollback.timeout(self) -> Duration {
   if @is_cut_short { @work() - 500ms } else { forever }
+}
+
+fn Rollback.wait(self, number: Int) -> Duration? {
+  if number < @first_success {
+    @wait_seconds[number - 1].map(seconds => 1s * seconds)
+  } else {
+    none
+  }
 }
 
 fn Rollback.works(self) -> Bool { not @is_cut_short and @first_success <= @max_attempts }
@@ -66,6 +76,7 @@ fn hooks_for(rollbacks: [Rollback]) -> Hooks {
       })
 
       _ = tasks.sleep(rollback.work())
+      if rollback.wait(attempt.number) is some(wait) { fail RetryAfter { reason: "limited", wait } }
       if attempt.number < rollback.first_success { fail error.other("busy") }
     })
   }
@@ -107,8 +118,13 @@ fn expected_starts(
       var time = arrived, delay = 1s * rollback.first_delay_seconds
       for number in 1..=rollback.attempts() {
         starts.push(Start { release: "{arrival.release}", name: "{index}", number, time })
+        if rollback.wait(number) is some(wait) {
+          delay = max(delay, wait)
+        } else if number > 1 {
+          delay *= 2
+        }
+
         time += min(rollback.work(), rollback.timeout()) + delay
-        delay *= 2
       }
     }
   }
