@@ -35,6 +35,10 @@ internal fn Outcome.error(self) -> Str? {
 }
 
 internal fn Outcome.wait(self) -> Duration? {
+  claim every wait: Duration {
+    (result == wait) == (self is :failure_with_wait(_, asked) and asked == wait)
+  }
+
   if self is :failure_with_wait(_, wait) { wait } else { none }
 }
 
@@ -57,6 +61,7 @@ internal type Action {
     @attempts == @plan.retry.max_attempts and @last_error is not none
   }
 
+  claim @delay == 0s or @delay >= @plan.retry.first_delay
   claim @delay <= @plan.retry.max_delay
   claim every method { @follows(old self) }
 
@@ -120,6 +125,21 @@ internal fn Action.finish(edit self, take outcome: Outcome, now: MonotonicTime) 
 
   // A service that's failing is never called again without a pause.
   claim if @progress is :waiting(_) { @delay >= @plan.retry.first_delay }
+
+  // Nor is one that has said when to come back, until then or until the longest delay is over.
+  claim if old outcome is :failure_with_wait(_, wait) and @progress is :waiting(due) {
+    due >= now + min(wait, @plan.retry.max_delay)
+  }
+
+  // A failure that asks for nothing gets the usual delay.
+  claim if old outcome is :failure(_) and @progress is :waiting(_) {
+    @delay
+      == if old @delay == 0s {
+        @plan.retry.first_delay
+      } else {
+        min(old @delay + old @delay, @plan.retry.max_delay)
+      }
+  }
 
   error = outcome.error() else {
     @progress = :done

@@ -25,10 +25,9 @@ internal fn Retry.next_delay(self, previous: Duration, wait: Duration? = none) -
     result == min(previous + previous, @max_delay)
   }
 
-  // A wait is honored as far as it can be, and only those two floors ever add to it.
+  // A wait is honored as far as it can be, and only the first delay or the previous one adds to it.
   claim if wait is some(asked) {
-    result >= min(asked, @max_delay)
-      and (result <= asked or result == @first_delay or result == previous)
+    min(asked, @max_delay) <= result <= max(asked, max(@first_delay, previous))
   }
 
   // Even a wait never makes a delay shorter than the one before.

@@ -194,6 +194,15 @@ fn post_verdict(channel: Str, attempt: Attempt) fails NotPosted | RetryAfter {
   claim before Channel.post(to, _, key) { to == channel and key == attempt.key() }
   claim succeeds == Channel.post returned :posted
 
+  // A wait is asked for exactly when the channel gave one.
+  claim every Channel.post(_) returned answer {
+    if answer is :retry_after(reason, wait) {
+      fails RetryAfter(asked) and asked == RetryAfter { reason, wait }
+    } else {
+      never fails RetryAfter(_)
+    }
+  }
+
   message = "Canary verdict for {attempt.release} at {attempt.stage}: {attempt.verdict.name}"
   match Channel.post(channel, message, attempt.key()) {
     :posted => {}
@@ -349,6 +358,10 @@ fn Hooks.run(self, running: Running) {
 fn Hooks.attempt(self, action: Action) -> Outcome {
   claim Hook.call.calls.size <= 1
   claim if result is :success { Hook.call returned :success }
+
+  // Even a timeout or a cancel neither loses the hook's wait nor makes one up.
+  claim any Hook.call(_) returned outcome { result.wait() == outcome.wait() }
+
   claim before Hook.call(_, attempt) {
     Report {
       release: attempt.release,
