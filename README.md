@@ -62,11 +62,44 @@ By default an action gets 5 attempts of up to 10 minutes each, and its delay sta
 
 Tasks, cores and different sets of hooks can share one `Queue`. A runner only takes the actions for which it has a hook of the same verdict, name and kind. Any other waits, untouched, for a runner that has one, and if it's a rollback its release stays refused.
 
+### When a service says to wait
+
+Fail with `RetryAfter`, and the next attempt is due that long after this one ends, in place of the usual delay.
+
+```stet
+import error
+import acme/verdicthooks { Attempt, RetryAfter }
+
+port Balancer {
+  shift_back(release: Str) within 30s -> shifted | rate_limited(Duration)
+}
+
+// Register this with `hooks.on`, like any other action.
+fn shift_traffic_back(attempt: Attempt) {
+  match Balancer.shift_back(attempt.release) {
+    :shifted => {}
+
+    // A wait counts even if the attempt has timed out or been canceled, so pass on a late one too.
+    :rate_limited(wait) | :cut_short(:rate_limited(wait)) =>
+      fail RetryAfter { reason: "rate limited", wait }
+
+    else => fail error.other("the load balancer didn't answer in time")
+  }
+}
+```
+
+A `Channel` does the same by answering `:retry_after("rate limited", 60s)` in place of `:refused("rate limited")`. If your own code matches on `Channel.post`, give it an arm for that answer.
+
+- A wait counts as at least the action's `first_delay` and its previous delay, so delays never shrink, and as at most its `max_delay`. **By default that's `forever`,** so set one if you don't trust the service's waits. Nothing can bring a retry forward.
+- If the next failure gives no wait, it gets twice this delay, up to `max_delay`.
+- Otherwise it's a failure like any other. `reason` is the last error, the attempt counts, and if it was the last, the action is abandoned.
+- Only `RetryAfter` asks for a wait. One inside an `error.Error` is ignored unless you pass on its `wait()`. If a generic helper of yours hands actions to `on`, **declare them as `fails RetryAfter | E`**, since a bare `E` hides the wait and they get the usual delay.
+
 ### Restarts and a failing disk
 
 - A report is saved, with all of its actions, before it's answered. An attempt is saved before its hook is called, and an outcome before it's listed or lifts a refusal.
 - An attempt that was running when the program died has failed, with "the program stopped during the attempt". It counts toward the limit, and its next delay starts at the opening that finds it.
-- Time that passes while the program is down counts toward a delay, so a program may open the queue each minute, call `run_due` and exit. If the clock has been set back, a retry waits no longer than its whole delay.
+- Time that passes while the program is down counts toward a delay, even one that a service asked for, so a program may open the queue each minute, call `run_due` and exit. If the clock has been set back, a retry waits no longer than its whole delay.
 - While the disk refuses writes, a new report fails and queues nothing, so **make it again, and don't promote that release meanwhile**. No attempt starts, and one that ends stays listed as running until a runner can save its outcome. The reason is logged, `run_due` returns, and `run_until_canceled` tries again each second. Lists and promotion checks go on.
 - `open_queue` fails with `NotOpened`, which is `:in_use`, `:damaged` or `:disk`. It then loses nothing, and it never starts empty instead. Only a last change that looks half written is dropped.
 
@@ -89,6 +122,7 @@ A saved queue has these too:
 - If the clock is set while the queue is open, and nothing is saved after that, the next opening takes the change for time spent down.
 - After a crash, opening may have to copy the queue's file, and fails if the disk refuses that.
 - If the disk refuses a change and then refuses to remove it too, a restart may find it. A report that failed is then a duplicate, with all of its actions, and a start counts as an interrupted attempt.
+- Folders from before `RetryAfter` open as they did. But once a wait is saved in a folder, a version from before then refuses it as damaged.
 - There's no tool to repair a damaged queue. Back up and restore the whole folder, and only while it's closed.
 
 ## Testing your hooks
@@ -115,6 +149,8 @@ test "the announcement outlasts an outage" with verdicthooks {
   })
 }
 ```
+
+Set `Channel.outage_wait` too, and each of the outage's refusals asks for that wait.
 
 To test a restart, open a queue on std's fake disk. The end of its `with` is as good as a kill, and `Disk.restart` adds a power cut. `Clock.advance` lets time pass, and `Clock.set` changes only the time of day.
 
@@ -150,7 +186,8 @@ These are proved of the queue's ledger, which keeps the records and makes each d
 - It refuses a promotion exactly when that release has a rollback, under any id, that hasn't succeeded. The refusal lists each such rollback, and no other action.
 - A new verdict queues one action for each that it's given, and a repeated one changes nothing. A verdict only counts as a repeat if that same one was reported before, with the same id.
 - It never starts an action more often than its limit, before it's due, or after it has succeeded or been abandoned.
-- The first retry is due after `first_delay`. Each later delay is twice the one before, up to `max_delay`, so it's never shorter.
+- After a failure with no wait, the delay is `first_delay` for the first retry, and otherwise twice the one before, up to `max_delay`.
+- After a failure with a wait, the delay is the longest of that wait, `first_delay` and the delay before, up to `max_delay`. So the retry isn't due until the wait or `max_delay` is over, and either way no delay is shorter than the one before.
 - Asked for work by a runner, it only starts an action of that runner's hooks, and changes no other. It starts one whenever one is due, and passes none of them over for one that came due later.
 - The time that it tells a runner to sleep until is when the first of that runner's own actions is due.
 - An action is done only once an attempt has been recorded as a success, and abandoned only once its attempts are used up. It stays listed, with its last error.
@@ -168,10 +205,10 @@ These are proved of the calls around the queue:
 
 - `on` and `announce` register the verdict, kind, name and retry that they're given, and fail exactly when that verdict already has the name.
 - `report` gives the queue the release, stage, verdict and id unchanged, except that an empty id becomes none, with just that verdict's actions. It, `check_promotion`, `actions` and `actions_of` return the queue's own answer.
-- An attempt calls at most one hook, which is the one with its verdict, name and kind, and tells it the right release, stage, id and number. It's only recorded as a success if that hook reported one.
+- An attempt calls at most one hook, which is the one with its verdict, name and kind, and tells it the right release, stage, id and number. It's only recorded as a success if that hook reported one, and with just the wait that the hook reported, even after a timeout or a cancel.
 - Both runners give the queue the verdict, name and kind of each of their hooks, and of no others.
 - One call of `run_due` only starts what was due at a single reading of the clock.
-- An announcement only posts to its own channel, and a post fails unless the channel says that it was posted.
+- An announcement only posts to its own channel, and a post fails unless the channel says that it was posted. It asks for a wait exactly when the channel did, with the same wait and reason.
 
 No index, sum or lookup in the package can panic, apart from explicit checks that a finished attempt came from the same queue, that a runner has the hook for an action that the queue gave it, and that a saved queue's file is under 2^56 bytes.
 
@@ -185,10 +222,11 @@ No index, sum or lookup in the package can panic, apart from explicit checks tha
 ### What's only tested
 
 - That a hook runs your closure, or makes its post, once for each attempt, that a success is recorded as one, and that a failure, a panic, a timeout or a cancel is recorded as a failed attempt.
+- That a hook reports your closure's `RetryAfter` as a wait, and no other failure.
 - That an attempt's time limit applies to every kind of action, and is 10 minutes by default.
 - That the runners keep asking for work, wake on time and otherwise stay idle, and that a runner starts an action while others hang in a wait. That's tried with 10,000 of them.
-- That opening restores just what was there, after a kill or a power cut at any point, and tells damage from a half-written change. So the rules that span a restart are tested, and not proved.
-- A saved queue's times, including time spent down and a clock that's set back, its interrupted attempts, its lock, and how its runners outlast a failing disk.
+- That opening restores just what was there, after a kill or a power cut at any point, and tells damage from a half-written change. So the rules that span a restart are tested, and not proved. So is opening a folder from before `RetryAfter`.
+- A saved queue's times, including waits, time spent down and a clock that's set back, its interrupted attempts, its lock, and how its runners outlast a failing disk.
 - Sharing a queue among tasks and cores.
 - The order of actions that are due together, and the order in a refusal or a release's list, where none is repeated.
 - That `Attempt.key` tells actions apart, the JSON of a `Status`, the wording of messages, and the fakes.
