@@ -181,7 +181,7 @@ test "a retry's delay runs on while the program is down"
 
 ## What's proved
 
-These are proved of the queue's ledger, which keeps the records and makes each decision. A queue in memory passes each call straight to it. A saved queue passes on its promotion checks and lists, and its changes once they're saved.
+These are proved of the queue's ledger, which keeps the records and makes each decision. A queue in memory passes each call straight to it, and a saved queue does so for promotion checks and lists. That a saved queue gives it every start and outcome, at the right time, is only tested.
 
 - It refuses a promotion exactly when that release has a rollback, under any id, that hasn't succeeded. The refusal lists each such rollback, and no other action.
 - A new verdict queues one action for each that it's given, and a repeated one changes nothing. A verdict only counts as a repeat if that same one was reported before, with the same id.
@@ -193,19 +193,20 @@ These are proved of the queue's ledger, which keeps the records and makes each d
 - An action is done only once an attempt has been recorded as a success, and abandoned only once its attempts are used up. It stays listed, with its last error.
 - Each field of a `Status` is true to its action. The full list has every action in order, and a release's list has all of its actions and no others.
 
-These are proved of a saved queue:
+These are proved of a saved queue within one run. That a restart finds what was saved is only tested.
 
 - It only accepts a verdict once it has saved that verdict and all of its actions as one change. A report that fails queues nothing.
 - It only gives a runner an attempt once it has saved that start, and doesn't count one whose start it couldn't save.
 - It only records an outcome once it has saved a change that has it. That this names the right action is only tested.
-- A save only succeeds once its change has been written, in a form that decodes to the same change, and the disk has confirmed a sync. Cleaning up after a failed one never cuts off an earlier one.
-- Reading the file never drops anything that's noted as saved whole, and restoring one change never takes back a verdict, a counted attempt or an outcome that an earlier one restored.
+- A save only succeeds after a write of its change, and then a sync that the disk has confirmed.
+- As it opens, restoring one change never takes back a verdict, a counted attempt or an outcome that an earlier one restored.
 
 These are proved of the calls around the queue:
 
 - `on` and `announce` register the verdict, kind, name and retry that they're given, and fail exactly when that verdict already has the name.
 - `report` gives the queue the release, stage, verdict and id unchanged, except that an empty id becomes none, with just that verdict's actions. It, `check_promotion`, `actions` and `actions_of` return the queue's own answer.
-- An attempt calls at most one hook, which is the one with its verdict, name and kind, and tells it the right release, stage, id and number. It's only recorded as a success if that hook reported one, and with just the wait that the hook reported, even after a timeout or a cancel.
+- An attempt calls at most one hook, which is the one with its verdict, name and kind, and tells it the right release, stage, id and number.
+- An attempt is only recorded as a success if its hook reported one. If the hook reports a wait, that wait is recorded, even after a timeout or a cancel. No other wait is.
 - Both runners give the queue the verdict, name and kind of each of their hooks, and of no others.
 - One call of `run_due` only starts what was due at a single reading of the clock.
 - An announcement only posts to its own channel, and a post fails unless the channel says that it was posted. It asks for a wait exactly when the channel did, with the same wait and reason.
@@ -222,10 +223,11 @@ No index, sum or lookup in the package can panic, apart from explicit checks tha
 ### What's only tested
 
 - That a hook runs your closure, or makes its post, once for each attempt, that a success is recorded as one, and that a failure, a panic, a timeout or a cancel is recorded as a failed attempt.
-- That a hook reports your closure's `RetryAfter` as a wait, and no other failure.
+- That a hook reports the wait from your closure's `RetryAfter` or from a refused post, and takes no other failure for a wait.
 - That an attempt's time limit applies to every kind of action, and is 10 minutes by default.
 - That the runners keep asking for work, wake on time and otherwise stay idle, and that a runner starts an action while others hang in a wait. That's tried with 10,000 of them.
-- That opening restores just what was there, after a kill or a power cut at any point, and tells damage from a half-written change. So the rules that span a restart are tested, and not proved. So is opening a folder from before `RetryAfter`.
+- That a save writes and syncs the right file, in a form that reads back, and that neither it nor the cleanup after a failed one harms an earlier save.
+- That opening restores just what was there, after a kill or a power cut at any point, tells damage from a half-written change, and never drops a change that was saved whole. So the rules that span a restart are tested, and not proved. So is opening a folder from before `RetryAfter`.
 - A saved queue's times, including waits, time spent down and a clock that's set back, its interrupted attempts, its lock, and how its runners outlast a failing disk.
 - Sharing a queue among tasks and cores.
 - The order of actions that are due together, and the order in a refusal or a release's list, where none is repeated.
