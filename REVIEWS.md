@@ -56,3 +56,38 @@ In a scratch copy, each of these slips left all 152 claims proved, so I correcte
 - Opening ignores the note of how much was saved whole.
 - A saved queue starts attempts an hour early, or saves a retry's outcome and never records it.
 - A hook drops the wait from a `RetryAfter`, which loses a channel's wait too.
+
+## 2027-01-07, at 34ee276
+
+This looks where the review above didn't. I found one small bug, which loses nothing and lets no release through. The code hasn't changed since that review, so its bug and its gaps are still open.
+
+### Bug: a saved queue doesn't open on a disk that has become read-only
+
+Linux often makes a disk read-only after an I/O error, so this is a usual way for one to refuse writes.
+
+- **Input.** Open a new queue, report a failed verdict that queues a rollback, and close it normally. Make the folder and its two files read-only. Open it again, and call `actions()`.
+- **Right answer:** it opens, and lists the rollback as queued. NOTES.md says "A queue opens while the disk refuses writes, unless it's new or a crash left its last change in doubt", and that lists and promotion checks then go on.
+- **What it did:** `open_queue` failed with `the queue couldn't be opened: "lock": access is denied`. That was with `chattr +i`. When strace gave the error of a read-only disk in its place, the reason was "the disk is read-only". So a program that restarts then can list nothing, and can check no release. Once the files could be written, it opened with nothing lost.
+
+### For the owner to decide
+
+These go on from the list above. I saw each happen, and none breaks a rule in README.md or NOTES.md.
+
+12. **SPEC.md says two things about which promotions are refused.** Its first sentence says "every promotion", and its third paragraph "for that release". The package follows the second, and NOTES.md doesn't list this as an open question. While the rollback of api-2.4 waited 10 minutes for a retry, api-2.5 could be promoted, and the old rollback ran after that. One that shifts traffic back would then take it from the good release.
+13. **Actions that share a rate limit use up each other's attempts,** although each obeys its wait. A load balancer took one call each 45 s, and told the other callers when to come back. Eight releases failed together, with the default `Retry`. Their rollbacks all came back at the same moment each time, so five worked and three were abandoned. That's the harm that the ticket set out to end, and those three stay refused (gap 6).
+14. **A runner starts everything that's due at once, and there's no way to limit that.** So a backlog can fail only because of its size. With a limit of 1,024 open files, 4,000 rollbacks that each ran `sleep 1` were given to `run_due` in a loop, and 1,558 were abandoned with "too many files are open". With 64 MB of memory, 2,037 of 20,000 rollbacks that only waited lost an attempt.
+15. **A wrong folder or name allows a promotion, with no warning.** README.md's example opens "./verdicts". A program that did so from another working folder got a new, empty queue, which refuses nothing. There's no way to open only a queue that exists. Likewise "api-2.4" with a newline after it was allowed while api-2.4 was refused.
+16. **One refused write can lose a success, in a program that calls `run_due` and exits.** The sync of a rollback's success failed once, and the disk worked from then on. That was logged, and `run_due` and the queue's `with` both ended normally. The next opening listed the rollback as retrying, with "the program stopped during the attempt". README.md only warns of this for a program that dies.
+
+### What else I tried
+
+All of this behaved as documented. I used the package as an installed one, and through tests, and committed neither.
+
+- README.md's examples, as written, in a new project. Its tests passed, and the first example ran twice and passed `stet release`.
+- Actions that run a child process, have time limits or cleanups of their own, overflow the stack, panic in a task that they started, or call `report`, `run_due` and `check_promotion` themselves.
+- A runner that's stopped by a CPU limit, 300 times, or whose actions are stopped by the process's memory limit. No action was left running.
+- SIGTERM during an attempt, and SIGKILL while an action's child process ran. The folder opened at once, and the attempt counted once.
+- Two saved queues in one program, with a panic in one of them, and hooks that are registered in a loop.
+- A fake disk that fails each call in turn, including opens and reads, and then loses power, in 14,821 runs. Some of the disks saved what they said they hadn't, showed freed blocks, garbled torn writes, synced like a Mac or couldn't sync folders. Nothing was taken back.
+- The copy that opening makes after a crash, which kept the file's owner and mode.
+- 300,000 actions waiting at once, 10,000 hooks on one verdict (2.4 s to run), and a file of 4.5 GB with errors of 100 MB (5.5 s to open). A backlog of 3,000 on a disk with 5 ms syncs had no timeouts under a limit of 1 s.
