@@ -4,7 +4,9 @@ import runs
 import sim
 import system { FakeDisk, FakeLog }
 import tasks
-import verdicthooks { Hooks, NotSaved, Queue, Retry, actions, open_queue }
+import verdicthooks {
+  Hooks, NotSaved, PromotionRefused, Queue, Retry, Status, actions, check_promotion, open_queue,
+}
 import ./undo { Traffic, ask_for, be_busy, folder, is_refused, report, run_due, succeed, undo_of }
 
 with Fs, Disk, FileInfo, FileControl = FakeDisk.new(), Log = FakeLog.new()
@@ -67,6 +69,55 @@ test "a report's failure and a runner's log both give the reason" {
 
     run_due(succeed)
     expect Log.lines.size == 1 and Log.lines[0].contains("the disk is full")
+  }
+}
+
+fn answer_for(release: Str) -> Text {
+  check_promotion(release) catch refusal { return "{refusal}" }
+  "allowed"
+}
+
+test "a verdict that couldn't be saved holds its release back until it's accepted" {
+  unsaved = "api-2.4 can't be promoted: a verdict couldn't be saved, and has to be reported again"
+  with Queue = open_queue(folder()) {
+    refuse(each(Fault.all))
+    expect report(id: "run-1") fails NotSaved { .. }
+    expect actions().is_empty()
+    expect answer_for("api-2.4") == unsaved and answer_for("web-1.0") == "allowed"
+
+    mend_disk()
+    expect answer_for("api-2.4") == unsaved
+
+    expect report(id: "run-2") == :accepted and answer_for("api-2.4") == unsaved
+    run_due(succeed)
+    expect undo_of() == "is done, attempts: 1 of 5" and answer_for("api-2.4") == unsaved
+
+    expect report(id: "run-1") == :accepted
+    expect check_promotion("api-2.4") fails PromotionRefused {
+      release: "api-2.4",
+      rollbacks: [Status { name: "undo", analysis_id: some("run-1"), state: :queued, .. }],
+    }
+
+    run_due(succeed)
+    expect answer_for("api-2.4") == "allowed"
+  }
+}
+
+test "on a disk that refuses writes, a repeat or a verdict with no rollback holds nothing back" {
+  with Queue = open_queue(folder()) {
+    runs.keeping(() => {
+      var hooks = Hooks()
+      hooks.on(:failed, :rollback, "undo", _ => {})
+      hooks.on(:degraded, :pause, "pause", _ => {})
+      hooks.report("web-1.0", "10%", :failed)
+      hooks.run_due()
+
+      refuse(each(Fault.all))
+      expect hooks.report("web-1.0", "10%", :failed) == :duplicate
+      expect hooks.report("api-2.4", "10%", :degraded) fails NotSaved { .. }
+      expect hooks.report("api-2.4", "10%", :pass) fails NotSaved { .. }
+      expect answer_for("api-2.4") == "allowed" and answer_for("web-1.0") == "allowed"
+    })
   }
 }
 
