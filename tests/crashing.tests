@@ -61,8 +61,8 @@ fn Witness.saw(edit self, listed: [Status]) {
   @listed = copy listed
 }
 
-fn Witness.let_through(self, release: Str) {
-  expect @rolled_back.has(release) or not @accepted.has(release)
+fn Witness.let_through(self, release: Str, was_reported: Bool) {
+  expect @rolled_back.has(release) or not (@accepted.has(release) or was_reported)
 }
 
 with World = Witness {}, Fs, Disk, FileInfo, FileControl = FakeDisk.new(), Log = FakeLog.new()
@@ -76,11 +76,12 @@ fn make_hooks() -> Hooks {
   hooks
 }
 
-fn look() {
+// `reported` has the releases that this program has reported as failed, whatever it was answered.
+fn look(reported: [Text] = []) {
   World.saw(actions())
   for release in releases {
     check_promotion(release) catch PromotionRefused(_) { continue }
-    World.let_through(release)
+    World.let_through(release, reported.has(release))
   }
 }
 
@@ -90,19 +91,19 @@ fn run_program() {
   with Queue = take queue {
     runs.keeping(() => {
       hooks = make_hooks()
-      for release in releases {
-        look()
+      for index, release in releases {
+        look(releases[..index])
         {
           hooks.report(release, "10%", :failed)
           World.answered(release)
         } catch NotSaved(_) {}
 
-        look()
+        look(releases[..index + 1])
         hooks.run_due()
         _ = tasks.sleep(2s)
       }
 
-      look()
+      look(releases)
     })
   }
 }
@@ -176,6 +177,23 @@ test "a program that's refused the lock leaves the queue to the next one" {
   simulate(replay: "error(Disk.lock, 1, failed(busy))", run_unless_in_use)
   expect not Fs.files.has("state/queue/queue")
   expect_recovery()
+}
+
+test "no core is allowed a release once any has reported its failure, whatever the disk refuses" {
+  with Queue = open_queue(folder()) {
+    Fs.failing_changes = each([0], [0, 0, 0], [1, 2], [4, 0, 1])
+    simulate(only: [], () => {
+      _ = cores.map([0, 1, 2], _ => runs.keeping(() => {
+        hooks = make_hooks()
+        for index, release in releases {
+          _ = hooks.report(release, "10%", :failed) catch NotSaved(_) {}
+          for reported in releases[..index + 1] {
+            expect check_promotion(reported) fails PromotionRefused { .. }
+          }
+        }
+      }))
+    })
+  }
 }
 
 test "cores that share a saved queue make each attempt once, and save them in a sound order" {

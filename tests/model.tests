@@ -7,7 +7,8 @@ import runs
 import system { FakeDisk, FakeLog }
 import tasks
 import verdicthooks {
-  Attempt, Hooks, Kind, PromotionRefused, Queue, Receipt, Retry, RetryAfter, State, Verdict,
+  Attempt, Hooks, Kind, NotSaved, PromotionRefused, Queue, Receipt, Retry, RetryAfter, State,
+  Verdict,
 }
 
 with verdicthooks, Fs, Disk, FileInfo, FileControl = FakeDisk.new(), Log = FakeLog.new()
@@ -50,6 +51,9 @@ type Registrations = List<Registration> where 1 <= it.size <= 6
 type Team = Int where 0 <= it <= 1
 type Step = report(Release, Stage, Verdict, Analysis) | wait_and_run(Few) | run
 
+// What makes two reports the same verdict.
+type Identity = (Release, Stage, Verdict, Analysis)
+
 data Job {
   release: Release,
   stage: Stage,
@@ -68,7 +72,9 @@ data Call { team: Team, hook: Int, attempt: Attempt }
 
 type Model {
   now: Int = 0,
-  seen: List<(Release, Stage, Verdict, Analysis)> = [],
+  is_disk_full: Bool = false,
+  seen: List<Identity> = [],
+  refused: List<Identity> = [],  // The disk refused these in this run, and each had a rollback.
   jobs: List<Job> = [],
   calls: List<Call> = [],
 }
@@ -78,6 +84,7 @@ fn name_at(all: [Registration], index: Int) -> Text {
   "Action {all[..index].count(earlier => earlier.verdict == all[index].verdict)}"
 }
 
+// Returns none if the report fails.
 fn Model.report(
   edit self,
   release: Release,
@@ -85,9 +92,17 @@ fn Model.report(
   verdict: Verdict,
   given: Analysis,
   all: [Registration],
-) -> Receipt {
+) -> Receipt? {
   analysis = if given is :empty { Analysis.unnamed } else { given }
   if @seen.has((release, stage, verdict, analysis)) { return :duplicate }
+  if @is_disk_full {
+    if all.any(each => each.verdict == verdict and each.kind is :rollback) {
+      @refused.push((release, stage, verdict, analysis))
+    }
+
+    return none
+  }
+
   @seen.push((release, stage, verdict, analysis))
   for hook, registration in all {
     if registration.verdict != verdict { continue }
@@ -98,6 +113,7 @@ fn Model.report(
 }
 
 fn Model.run(edit self, team: Team, all: [Registration], is_killed: Bool = false) {
+  if @is_disk_full { return }
   for index in List.filled_by(@jobs.size, index => index).sorted_by(index => @jobs[index].due) {
     edit job = @jobs[index]
     if job.state is :done | :abandoned or job.due > @now { continue }
@@ -156,6 +172,7 @@ fn Job.fail_at(edit self, now: Int, why: Str, wait: Int? = none) {
 
 fn Model.restart(edit self, downtime_seconds: Int) {
   @now += downtime_seconds
+  @refused = []
   for edit job in @jobs {
     if job.state is :running { job.fail_at(@now, "the program stopped during the attempt") }
   }
@@ -216,7 +233,10 @@ fn expect_agreement(model: Model) {
         and job.registration.kind is :rollback
         and job.state is not :done
     )
-    if is_held {
+    if model.refused.any(verdict => verdict.0 == release and not model.seen.has(verdict)) {
+      expect verdicthooks.check_promotion(release.text) fails refusal
+        and "{refusal}".contains("a verdict couldn't be saved")
+    } else if is_held {
       unfinished = actions.filter(
         each => each.release == release.text and each.kind is :rollback and each.state is not :done
       )
@@ -237,8 +257,11 @@ fn follow(teams: [Registrations; 2], steps: [(Team, Step)], edit model: Model) {
       hooks = sets[team]
       registrations = teams[team]
       if step is :report(release, stage, verdict, analysis) {
-        expect hooks.report(release.text, stage.text, verdict, analysis.id)
-          == model.report(release, stage, verdict, analysis, registrations)
+        if model.report(release, stage, verdict, analysis, registrations) is some(receipt) {
+          expect hooks.report(release.text, stage.text, verdict, analysis.id) == receipt
+        } else {
+          expect hooks.report(release.text, stage.text, verdict, analysis.id) fails NotSaved { .. }
+        }
       } else {
         seconds = if step is :wait_and_run(time) { time } else { 0 }
         Clock.advance(1s * seconds)
@@ -282,6 +305,49 @@ test "a saved queue agrees with a plain list, across restarts" (
       }
     }
   }
+}
+
+// There are few of these, so that a verdict that was refused is often reported again.
+table Move       | team: Team | step: Step {
+  fail_api       | 0          | :report(:api, :canary, :failed, :first)
+  fail_api_again | 0          | :report(:api, :canary, :failed, :upper_first)
+  fail_web       | 0          | :report(:web, :canary, :failed, :first)
+  degrade_web    | 0          | :report(:web, :canary, :degraded, :first)
+  only_pause_api | 1          | :report(:api, :canary, :failed, :first)
+  run            | 0          | :wait_and_run(1)
+}
+
+fn that_works(verdict: Verdict, kind: Kind) -> Registration {
+  Registration {
+    verdict,
+    kind,
+    max_attempts: 1,
+    first_success: 1,
+    first_delay_seconds: 1,
+    max_delay_factor: 1,
+    wait_seconds: [none; 4],
+  }
+}
+
+test "a saved queue agrees with a plain list, on a disk that's full at times" (
+  moves: List<(Bool, Move)>,
+) {
+  teams: [Registrations; 2] = [
+    [that_works(:failed, :pause), that_works(:failed, :rollback), that_works(:degraded, :pause)],
+    [that_works(:failed, :pause)],
+  ]
+
+  var model = Model {}
+  with Queue = verdicthooks.open_queue(grants.writable("queue")) {
+    for (is_disk_full, move) in moves {
+      model.is_disk_full = is_disk_full
+      Fs.fullness = if is_disk_full { :full } else { :not_full }
+      follow(teams, [(move.team, move.step)], edit model)
+    }
+  }
+
+  model.restart(0)
+  with Queue = verdicthooks.open_queue(grants.writable("queue")) { expect_agreement(model) }
 }
 
 fn die_once_all_have_started() {
