@@ -1,11 +1,10 @@
 # Notes
 
 ## Open questions
-1. May a wait make a delay shorter than the one before it? "Retry when the service says to" puts a wait in place of the usual delay, "later or sooner", but doesn't lift rule 4, which is from SPEC.md. For now rule 4 wins, so after a delay of 60 s, a wait of 20 s counts as 60 s. A wait still brings a retry sooner than doubling would.
-2. Does "need no change" cover code that calls `Channel.post` itself? Every provider of `Channel` builds as it was, but a `match` that names each of `post`'s answers needs an arm for `:retry_after`, and the compiler says where. Avoiding that would mean hiding the wait in the reason's text, or passing it outside the answer.
+1. May `PromotionRefused` gain a field? A refusal for a verdict that couldn't be saved would then name that verdict, and list the release's rollbacks too. But a pattern that names both of today's fields would stop building, and programs are to need no change. So for now that refusal has an empty `rollbacks`, which no other has.
 
 ## Rules that must always hold
-1. A release is never promoted while one of its rollbacks, under any analysis id, is unfinished or has failed for good, and nothing else holds it back.
+1. A release is never promoted while one of its rollbacks, under any analysis id, is unfinished or has failed for good. Only that and rule 13 hold it back.
 2. A verdict with a given id queues each of its actions once, however often it's reported, and a new id always queues them afresh.
 3. An action is never attempted more often than its limit allows, nor again once it has succeeded.
 4. Each retry waits at least as long as the one before.
@@ -13,15 +12,16 @@
 6. An abandoned action stays listed, with its last error.
 7. An action's attempts are only used by a runner that has its hook, which is one with the same verdict, name and kind.
 8. A crash takes back nothing that a saved queue has answered or shown: no accepted verdict, counted attempt or outcome.
-9. A restart of a saved queue never lets a refused release through before its rollbacks have succeeded.
+9. A restart of a saved queue never lets a refused release through before its rollbacks have succeeded. It does forget a refusal under rule 13.
 10. However many restarts there are, no action of a saved queue is attempted past its limit, or again once it's been listed as done.
 11. Once a failure with a wait is listed, that action isn't attempted again until the wait is over, up to its longest delay.
 12. An action that never asks for a wait gets its first delay, and then twice the one before, up to its longest.
+13. While a queue stays open, a release is never allowed if a verdict with a rollback was reported for it and hasn't been saved.
 
 ## Other rules
 - Two reports are the same verdict only if their release, stage, verdict and analysis id all match. Names and ids are compared exactly.
 - An action's key ends with its analysis id, and its printed status and JSON give the id. Without an id they leave that part out. An announcement's wording never has it.
-- The first report of a verdict decides its actions, whichever hooks repeat it. So verdicts must be reported through hooks that have all of the actions.
+- The first accepted report of a verdict decides its actions, whichever hooks repeat it. So verdicts must be reported through hooks that have all of the actions.
 - A rollback holds back only its own release, at every stage.
 - A promotion check answers only for that moment.
 - A later verdict, even a pass, cancels no action and lifts no refusal.
@@ -50,6 +50,7 @@
 - A wait is saved with its outcome, and outlasts a restart like any delay. Folders from before there were waits open with the same actions and times.
 - While the queue is open, setting the clock moves nothing.
 - While the disk refuses writes, a new report fails with the reason and queues nothing, and no attempt is made or counted. A repeat is still answered as a duplicate, and lists and promotion checks go on.
+- If a report that fails would have queued a rollback, its release is refused, saying that a verdict couldn't be saved, until that same verdict is accepted. From then on its rollbacks decide. Lists don't show it.
 - An attempt whose outcome can't be saved stays listed as running. Any runner saves that outcome later, even one without its hook, and its delay is still counted from the attempt's end.
 - A runner logs why the disk refused, once until the reason changes or a write works. `run_due` returns, and a background runner tries again each second.
 - Opening fails, and loses nothing, if the folder is open elsewhere, or if what's saved is unreadable or damaged. Only a last change that looks half written is dropped. A change that's known to have been saved whole never counts as that.

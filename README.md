@@ -55,7 +55,7 @@ demo/main.stet also runs the actions in the background and provides a channel. T
 | `hooks.report(release, stage, verdict, analysis_id)` | Queues the verdict's actions. It returns `:accepted`, or `:duplicate` if all four match an earlier report. `analysis_id` is optional. It fails with `NotSaved` if the disk refuses a new verdict. |
 | `hooks.run_due()` | Makes one attempt at each of these hooks' actions that's due, and waits for them. |
 | `hooks.run_until_canceled()` | Runs these hooks' actions as they come due. Give it a task of its own. |
-| `check_promotion(release)` | Fails with the rollbacks that hold the release back. Call it just before each promotion. |
+| `check_promotion(release)` | Fails with the rollbacks that hold the release back, or says that a verdict couldn't be saved. Call it just before each promotion. |
 | `actions()`, `actions_of(release)` | List each action's state, attempts, time to its next attempt and last error. A `Status` can be printed or encoded as JSON. |
 
 By default an action gets 5 attempts of up to 10 minutes each, and its delay starts at 1 s and doubles. Set `attempt_timeout` to another limit, or to `forever` for none. An attempt that timed out may still have worked, so make your actions safe to repeat, or send `attempt.key()` as an idempotency key.
@@ -100,7 +100,8 @@ A `Channel` does the same by answering `:retry_after("rate limited", 60s)` in pl
 - A report is saved, with all of its actions, before it's answered. An attempt is saved before its hook is called, and an outcome before it's listed or lifts a refusal.
 - An attempt that was running when the program died has failed, with "the program stopped during the attempt". It counts toward the limit, and its next delay starts at the opening that finds it.
 - Time that passes while the program is down counts toward a delay, even one that a service asked for, so a program may open the queue each minute, call `run_due` and exit. If the clock has been set back, a retry waits no longer than its whole delay.
-- While the disk refuses writes, a new report fails and queues nothing, so **make it again, and don't promote that release meanwhile**. No attempt starts, and one that ends stays listed as running until a runner can save its outcome. The reason is logged, `run_due` returns, and `run_until_canceled` tries again each second. Lists and promotion checks go on.
+- While the disk refuses writes, a new report fails and queues nothing, so **make it again**. No attempt starts, and one that ends stays listed as running until a runner can save its outcome. The reason is logged, `run_due` returns, and `run_until_canceled` tries again each second. Lists and promotion checks go on.
+- If a report that failed would have queued a rollback, its release is refused until that same verdict is reported again and accepted. Meanwhile the refusal says that a verdict couldn't be saved, its `rollbacks` is empty, and lists don't show the verdict. **A restart forgets this refusal,** and so does closing the queue and opening it again, so repeat the report before you promote.
 - `open_queue` fails with `NotOpened`, which is `:in_use`, `:damaged` or `:disk`. It then loses nothing, and it never starts empty instead. Only a last change that looks half written is dropped.
 
 ### Limits
@@ -108,7 +109,7 @@ A `Channel` does the same by answering `:retry_after("rate limited", 60s)` in pl
 - A rollback holds back only its own release. Any other may still be promoted.
 - `check_promotion` answers only for that moment. A verdict that arrives during the promotion doesn't stop it.
 - For now an abandoned rollback can't be cleared. Its release stays refused, even if a later analysis passes or its rollback succeeds.
-- The first report of a verdict decides its actions, whichever hooks repeat it. So **report verdicts through hooks that have all of the actions**, or another set's rollback is never queued.
+- The first accepted report of a verdict decides its actions, whichever hooks repeat it. So **report verdicts through hooks that have all of the actions**, or another set's rollback is never queued.
 - If you call `run_due` in a loop, give every action a short `attempt_timeout`. One that hangs keeps the call from returning until it times out, and meanwhile no retry or new rollback starts. `run_until_canceled` doesn't have this problem.
 - A timeout only interrupts waits. An action that computes without waiting runs to its end, and holds up the others on its core.
 - Canceling a runner fails the attempts that it's making, and they count toward their limits, since they may have had their effect. So don't run one under a short deadline.

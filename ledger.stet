@@ -9,13 +9,19 @@ import ./status { Status, status_of }
 // Says whether a verdict was new. If it was a duplicate, nothing has been queued.
 pub type Receipt = accepted | duplicate
 
-// `rollbacks` lists each one that's unfinished or abandoned.
+// `rollbacks` lists each one that's unfinished or abandoned. It's empty instead while a verdict
+// with a rollback couldn't be saved, since that refuses the release whatever its rollbacks do.
 pub data PromotionRefused { release: Text, rollbacks: List<Status> }
 
 PromotionRefused is Shown {
   fn text(self) -> Text {
-    reasons = @rollbacks.map(rollback => "{rollback}")
-    "{@release} can't be promoted: {reasons.join("; ")}"
+    why = if @rollbacks.is_empty() {
+      "a verdict couldn't be saved, and has to be reported again"
+    } else {
+      @rollbacks.map(rollback => "{rollback}").join("; ")
+    }
+
+    "{@release} can't be promoted: {why}"
   }
 }
 

@@ -20,7 +20,8 @@ import ./verdicthooks { Queue }
 const origin = MonotonicTime.distant_past()
 const pause_after_refusal = 1s
 
-// The disk refused a new verdict. Nothing has been queued, so it can be reported again.
+// The disk refused a new verdict. Nothing has been queued, so report it again. If it has a
+// rollback, its release is refused until then, or until the queue is closed.
 pub data NotSaved { reason: io.Error }
 
 NotSaved is Shown {
@@ -45,6 +46,18 @@ internal locked type SavedQueue {
   unsaved: Map<Id<Action>, Ending> = Map(),  // The ledger still has these attempts as running.
   paused_until: MonotonicTime = origin,  // A background runner leaves the disk alone until then.
   logged: io.Error? = none,  // The disk's latest refusal, unless it has worked since.
+
+  // Each release's verdicts that had a rollback, and that the disk has refused in this run.
+  refused: Map<Text, Set<Report>> = Map(),
+}
+  claim every method {
+    every report: Report {
+      if (old self).was_refused(report) { @was_refused(report) }
+    }
+  }
+
+spec fn SavedQueue.was_refused(self, report: Report) -> Bool {
+  @refused.get(report.release) is some(reports) and reports.has(report)
 }
 
 internal fn open(take folder: grants.Writable) -> SavedQueue fails NotOpened {
@@ -177,10 +190,20 @@ fn SavedQueue.pause(edit self, reason: io.Error) {
   @logged = reason
 }
 
+fn SavedQueue.has_unsaved_verdict(self, release: Str) -> Bool {
+  @refused.get(release) is some(reports) and reports.any(report => not @ledger.reported.has(report))
+}
+
 pub SavedQueue is Queue {
   fn record(edit self, report: Report, plans: [Plan], now: MonotonicTime) -> Receipt
       fails NotSaved {
     claim if fails { identical(@ledger, old @ledger) }
+    claim every other: Report {
+      @was_refused(other)
+        == ((old self).was_refused(other)
+          or (other == report and fails and plans.any(plan => plan.kind is :rollback)))
+    }
+
     claim if succeeds { (result is :duplicate) == (old @ledger).reported.has(report) }
     claim if succeeds and result is :accepted {
       Ledger.record(_, report, plans, _) returned :accepted
@@ -193,6 +216,10 @@ pub SavedQueue is Queue {
 
     time = @queue_time(now)
     @save([:reported(Reporting { report, plans, at: time - origin })]) catch reason {
+      if plans.any(plan => plan.kind is :rollback) {
+        @refused.get_or_insert(report.release, Set()).add(report)
+      }
+
       fail NotSaved { reason }
     }
 
@@ -255,8 +282,22 @@ pub SavedQueue is Queue {
 
   fn check_promotion(self, release: Str, now: MonotonicTime) fails PromotionRefused {
     claim if succeeds { Ledger.check_promotion(_, release, _) returned _ }
-    claim if fails refusal { Ledger.check_promotion(_, release, _) failed refusal }
+    claim if fails refusal {
+      if @has_unsaved_verdict(release) {
+        refusal.release == release and refusal.rollbacks.is_empty()
+      } else {
+        Ledger.check_promotion(_, release, _) failed refusal
+      }
+    }
 
+    // A release is never let through while a verdict that would roll it back is missing.
+    claim every report: Report {
+      if succeeds and report.release == release and @was_refused(report) {
+        @ledger.reported.has(report)
+      }
+    }
+
+    if @has_unsaved_verdict(release) { fail PromotionRefused { release, rollbacks: [] } }
     @ledger.check_promotion(release, @queue_time(now))
   }
 

@@ -407,8 +407,9 @@ fn Hook.call(self, attempt: Attempt) -> Outcome {
   @run(attempt)
 }
 
-// Fails while any of the release's rollbacks is unfinished or has been abandoned. Call it just
-// before each promotion, since a new verdict may change the answer.
+// Fails while any of the release's rollbacks is unfinished or has been abandoned, or a verdict that
+// would have queued one couldn't be saved. Call it just before each promotion, since a new verdict
+// may change the answer.
 pub fn check_promotion(release: Str) fails PromotionRefused uses Queue, Clock {
   claim before Queue.check_promotion(asked, _) { asked == release }
   claim if succeeds { last Queue.check_promotion returned _ }
