@@ -17,6 +17,7 @@
 11. Once a failure with a wait is listed, that action isn't attempted again until the wait is over, up to its longest delay.
 12. An action that never asks for a wait gets its first delay, and then twice the one before, up to its longest.
 13. While a queue stays open, a release is never allowed if a verdict with a rollback was reported for it and hasn't been saved.
+14. Two programs never both save to one folder, even if its "lock" is deleted.
 
 ## Other rules
 - Two reports are the same verdict only if their release, stage, verdict and analysis id all match. Names and ids are compared exactly.
@@ -53,6 +54,7 @@
 - If a report that fails would have queued a rollback, its release is refused, saying that a verdict couldn't be saved, until that same verdict is accepted. From then on its rollbacks decide. Lists don't show it.
 - An attempt whose outcome can't be saved stays listed as running. Any runner saves that outcome later, even one without its hook, and its delay is still counted from the attempt's end.
 - A runner logs why the disk refused, once until the reason changes or a write works. `run_due` returns, and a background runner tries again each second.
+- A program whose "lock" is deleted carries on. That file says how much is known to have been saved whole, so the next opening is like one after a crash.
 - Opening fails, and loses nothing, if the folder is open elsewhere, or if what's saved is unreadable or damaged. Only a last change that looks half written is dropped. A change that's known to have been saved whole never counts as that.
 - A queue opens while the disk refuses writes, unless it's new or a crash left its last change in doubt. An interrupted attempt is then listed as running until its failure can be saved.
 - The time to save a change doesn't grow with the queue, and 100,000 actions open in a few seconds.

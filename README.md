@@ -117,11 +117,12 @@ A `Channel` does the same by answering `:retry_after("rate limited", 60s)` in pl
 A saved queue has these too:
 
 - Only one program can have the folder open, even just to list actions or check a promotion. It needs a disk whose locks and syncs work.
+- "In use" means that a program has the folder open now, so deleting the file "lock" doesn't help. It lets no other program in, unless that one has an earlier version of this package or reaches the folder from another machine.
 - Each report takes one sync of the disk, and each attempt two. Meanwhile the queue is locked and that core runs nothing else, so a disk that hangs holds up lists and promotion checks too.
 - Nothing is ever removed. The folder grows by about 100 bytes and the error's text for each attempt, and opening reads all of it. On our machine, 100,000 actions opened in 0.1 s with one attempt each, and in 1.1 s with 20 each.
 - An attempt that worked is made again if the program dies before its outcome is saved, or is abandoned if that was its last. So make your actions safe to repeat.
 - If the clock is set while the queue is open, and nothing is saved after that, the next opening takes the change for time spent down.
-- After a crash, opening may have to copy the queue's file, and fails if the disk refuses that.
+- After a crash, or if "lock" was deleted, opening may have to copy the queue's file, and fails if the disk refuses that.
 - If the disk refuses a change and then refuses to remove it too, a restart may find it. A report that failed is then a duplicate, with all of its actions, and a start counts as an interrupted attempt.
 - Folders from before `RetryAfter` open as they did. But once a wait is saved in a folder, a version from before then refuses it as damaged.
 - There's no tool to repair a damaged queue. Back up and restore the whole folder, and only while it's closed.

@@ -4,10 +4,13 @@
 // The file "queue" has the records. The file "lock" keeps other programs out, and notes how much of
 // "queue" is confirmed, which means that a sync of it has succeeded. The note is written after that
 // sync and isn't synced itself, so it may be behind or unreadable, but is never ahead.
+//
+// A file can be deleted while it's locked, so the folder itself is locked too. "lock" is still
+// needed, since earlier versions only look there, and a folder's lock may not reach other machines.
 
 import grants
 import io
-import system { Disk }
+import system { Disk, Lock }
 import ./frames { Damaged }
 
 const records_name: Str = "queue"
@@ -27,6 +30,7 @@ NotOpened is Shown {
 }
 
 internal unique type Journal {
+  folder_lock: io.File,
   lock: io.File,
   file: io.File,
   size: Size,             // This much of the file is confirmed.
@@ -49,11 +53,9 @@ internal fn open(take folder: grants.Writable, replay: fn([u8]) -> Bool) -> Jour
 fn lock_and_replay(edit folder: grants.Writable, replay: fn([u8]) -> Bool) -> Journal {
   folder.make_folders(".")
   lock = folder.open(lock_name, :open_or_create, none)
-  match Disk.lock(lock.handle, 0, 1, :exclusive) {
-    :done => {}
-    :failed(:busy) => fail NotOpened.in_use
-    :failed(reason) => fail lock.error(reason)
-  }
+  lock_alone(lock, :exclusive)
+  folder_lock = folder.open(".", :read, none)
+  lock_alone(folder_lock, :shared)
 
   confirmed = frames.checked_size_at(lock.read_all(), 0) else 0
   contents = if confirmed == 0 and not folder.readable.exists(records_name) {
@@ -71,7 +73,30 @@ fn lock_and_replay(edit folder: grants.Writable, replay: fn([u8]) -> Bool) -> Jo
     note_confirmed(lock, size)
   }
 
-  Journal { lock, file: folder.open(records_name, :write, none), size, may_have_excess: true }
+  file = folder.open(records_name, :write, none)
+  Journal { folder_lock, lock, file, size, may_have_excess: true }
+}
+
+// What's only open for reading can only take a shared lock. Looking for another after taking it
+// does as well, since of any two programs, the one that looks last sees the other's.
+fn lock_alone(file: io.File, mode: Lock) {
+  claim if succeeds {
+    Disk.lock returned :done and last Disk.is_locked returned :unlocked
+  }
+
+  claim before Disk.is_locked(_, _, _) { Disk.lock returned :done }
+
+  match Disk.lock(file.handle, 0, 1, mode) {
+    :done => {}
+    :failed(:busy) => fail NotOpened.in_use
+    :failed(reason) => fail file.error(reason)
+  }
+
+  match Disk.is_locked(file.handle, 0, 1) {
+    :unlocked => {}
+    :locked => fail NotOpened.in_use
+    :failed(reason) => fail file.error(reason)
+  }
 }
 
 // Nothing is lost if this fails, since the next opening then makes a copy.

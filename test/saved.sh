@@ -21,6 +21,8 @@ expect_count() {
 child=$!
 until grep -q hanging "$work/log"; do kill -0 "$child"; sleep 0.1; done
 expect_count killed '*in use*'
+rm "$work/killed/lock"
+expect_count killed '*in use*'
 
 kill -9 "$child"
 wait "$child" || true
