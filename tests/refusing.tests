@@ -205,6 +205,38 @@ test "background runners carry on by themselves once the disk works, and don't s
   }
 }
 
+test "a success whose sync fails once is saved before its runner returns" {
+  once = Retry { max_attempts: 1 }
+  does_wait = each(true, false)
+  with Queue = open_queue(folder()) {
+    _ = report(retry: once)
+    runs.keeping(() => {
+      var hooks = Hooks()
+      hooks.on(:failed, :rollback, "undo", once, _ => {
+        if does_wait { _ = tasks.sleep(1s) }
+        Fs.failing_syncs = 1
+      })
+
+      if each(true, false) {
+        hooks.run_due()
+      } else {
+        tasks.cancel_when(
+          () => {
+            while Log.lines.is_empty() { _ = tasks.sleep(1ms) }
+          },
+          () => hooks.run_until_canceled(),
+        )
+      }
+    })
+
+    expect Log.lines.size == 1
+  }
+
+  with Queue = open_queue(folder()) {
+    expect undo_of() == "is done, attempts: 1 of 1" and not is_refused()
+  }
+}
+
 test "an attempt that's canceled or panics is saved as failed" {
   sim.allow_panics(1)
   with Queue = open_queue(folder()) {
