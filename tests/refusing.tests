@@ -237,6 +237,84 @@ test "a success whose sync fails once is saved before its runner returns" {
   }
 }
 
+type Tenths = Int where 0 <= it <= 4
+type Runner = due | background
+type Exit = is_canceled | times_out | is_stopped
+
+// An attempt takes this long, and then the disk begins to refuse writes, or works again.
+data Work { tenths: Tenths, does_succeed: Bool, then: Fault? }
+
+type Backlog = List<Work> where 1 <= it.size <= 4
+
+fn hooks_for(backlog: [Work]) -> Hooks {
+  var hooks = Hooks()
+  for number, work in backlog {
+    hooks.on(:failed, :rollback, "undo {number}", Retry { max_attempts: 1 }, _ => {
+      if tasks.sleep(100ms * work.tenths) is not :woke { return }
+      if work.then is some(fault) { refuse(fault) } else { mend_disk() }
+      if not work.does_succeed { be_busy() }
+    })
+  }
+
+  // This keeps either runner going until the test ends it.
+  hooks.on(:failed, :pause, "hang", _ => { _ = tasks.sleep(1h) })
+  hooks
+}
+
+fn run_for(time: Duration, hooks: Hooks, runner: Runner, exit: Exit) {
+  match exit {
+    :is_canceled => tasks.cancel_when(() => { _ = tasks.sleep(time) }, () => run(hooks, runner))
+    :times_out => tasks.limit_waits(time, () => run(hooks, runner))
+    :is_stopped => tasks.isolated(() => {
+      _ = tasks.all(
+        () => run(hooks, runner),
+        () => {
+          _ = tasks.sleep(time)
+          panic("a bug beside the runner")
+        },
+      )
+    }) catch tasks.StopReport(_) {}
+  }
+}
+
+fn run(hooks: Hooks, runner: Runner) {
+  if runner is :due { hooks.run_due() } else { hooks.run_until_canceled() }
+}
+
+test "however a runner ends, it leaves no outcome unsaved if the disk works by then" (
+  backlog: Backlog,
+  runner: Runner,
+  exit: Exit,
+  tenths: Tenths,
+) {
+  sim.set_max_delay(0ms)
+  if exit is :is_stopped { sim.allow_panics(1) }
+  end = 100ms * tenths + 50ms
+  listed = with Queue = open_queue(folder()) {
+    runs.keeping(() => {
+      hooks = hooks_for(backlog)
+      hooks.report("api-2.4", "10%", :failed)
+      _ = tasks.all(
+        () => run_for(end, hooks, runner, exit),
+        () => {
+          _ = tasks.sleep(end - 1ms)
+          mend_disk()
+        },
+      )
+    })
+
+    actions()
+  }
+
+  expect listed.all(action => action.state is not :running)
+
+  Disk.restart(0)
+  with Queue = open_queue(folder()) {
+    expect actions().map(action => (action.state, action.last_error))
+      == listed.map(action => (action.state, action.last_error))
+  }
+}
+
 test "an attempt that's canceled or panics is saved as failed" {
   sim.allow_panics(1)
   with Queue = open_queue(folder()) {
