@@ -53,6 +53,7 @@
 - While the disk refuses writes, a new report fails with the reason and queues nothing, and no attempt is made or counted. A repeat is still answered as a duplicate, and lists and promotion checks go on.
 - If a report that fails would have queued a rollback, its release is refused, saying that a verdict couldn't be saved, until that same verdict is accepted. From then on its rollbacks decide. Lists don't show it.
 - An attempt whose outcome can't be saved stays listed as running. Any runner saves that outcome later, even one without its hook, and its delay is still counted from the attempt's end.
+- A runner tries once more to save every such outcome as it returns, is canceled or is stopped. So if the disk works by then, none is left unsaved.
 - A runner logs why the disk refused, once until the reason changes or a write works. `run_due` returns, and a background runner tries again each second.
 - A program whose "lock" is deleted carries on. That file says how much is known to have been saved whole, so the next opening is like one after a crash.
 - Opening fails, and loses nothing, if the folder is open elsewhere, or if what's saved is unreadable or damaged. Only a last change that looks half written is dropped. A change that's known to have been saved whole never counts as that.

@@ -101,6 +101,7 @@ A `Channel` does the same by answering `:retry_after("rate limited", 60s)` in pl
 - An attempt that was running when the program died has failed, with "the program stopped during the attempt". It counts toward the limit, and its next delay starts at the opening that finds it.
 - Time that passes while the program is down counts toward a delay, even one that a service asked for, so a program may open the queue each minute, call `run_due` and exit. If the clock has been set back, a retry waits no longer than its whole delay.
 - While the disk refuses writes, a new report fails and queues nothing, so **make it again**. No attempt starts, and one that ends stays listed as running until a runner can save its outcome. The reason is logged, `run_due` returns, and `run_until_canceled` tries again each second. Lists and promotion checks go on.
+- A runner tries once more to save such outcomes as it returns or is canceled. If the disk works by then, none is left unsaved, and the program may exit.
 - If a report that failed would have queued a rollback, its release is refused until that same verdict is reported again and accepted. Meanwhile the refusal says that a verdict couldn't be saved, its `rollbacks` is empty, and lists don't show the verdict. **A restart forgets this refusal,** and so does closing the queue and opening it again, so repeat the report before you promote.
 - `open_queue` fails with `NotOpened`, which is `:in_use`, `:damaged` or `:disk`. It then loses nothing, and it never starts empty instead. Only a last change that looks half written is dropped.
 
@@ -120,7 +121,7 @@ A saved queue has these too:
 - "In use" means that a program has the folder open now, so deleting the file "lock" doesn't help. It lets no other program in, unless that one has an earlier version of this package or reaches the folder from another machine.
 - Each report takes one sync of the disk, and each attempt two. Meanwhile the queue is locked and that core runs nothing else, so a disk that hangs holds up lists and promotion checks too.
 - Nothing is ever removed. The folder grows by about 100 bytes and the error's text for each attempt, and opening reads all of it. On our machine, 100,000 actions opened in 0.1 s with one attempt each, and in 1.1 s with 20 each.
-- An attempt that worked is made again if the program dies before its outcome is saved, or is abandoned if that was its last. So make your actions safe to repeat.
+- An attempt that worked is made again if the program dies before its outcome is saved, or is abandoned if that was its last. So make your actions safe to repeat. **The same goes if the disk still refuses that outcome as the last runner ends,** and the queue is then closed. The runner returns normally, so before you exit, look in `actions()` for any that's still running.
 - If the clock is set while the queue is open, and nothing is saved after that, the next opening takes the change for time spent down.
 - After a crash, or if "lock" was deleted, opening may have to copy the queue's file, and fails if the disk refuses that.
 - If the disk refuses a change and then refuses to remove it too, a restart may find it. A report that failed is then a duplicate, with all of its actions, and a start counts as an interrupted attempt.

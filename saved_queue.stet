@@ -280,6 +280,12 @@ pub SavedQueue is Queue {
     }
   }
 
+  fn save_outcomes(edit self) {
+    claim @unsaved.is_empty() or Journal.append failed _
+
+    @save_unsaved() catch reason { @pause(reason) }
+  }
+
   fn check_promotion(self, release: Str, now: MonotonicTime) fails PromotionRefused {
     claim if succeeds { Ledger.check_promotion(_, release, _) returned _ }
     claim if fails refusal {

@@ -32,13 +32,17 @@ pub type NotSaved = saved_queue.NotSaved
 pub type NotOpened = journal.NotOpened
 
 // Provide this once, around everything that uses the package, from `open_queue` or `new_queue`.
-// Each operation is described at the `Ledger` method of that name.
+// Most operations are described at the `Ledger` method of that name.
 pub port Queue {
   internal record(report: Report, plans: [Plan], now: MonotonicTime) -> Receipt fails NotSaved
   internal on_scheduled() readonly -> tasks.Notify
   internal next_due(keys: [HookKey]) readonly -> MonotonicTime?
   internal start_next(keys: [HookKey], now: MonotonicTime) -> Started?
   internal finish(id: Id<Action>, attempt: Int, outcome: Outcome, now: MonotonicTime)
+
+  // Tries now to save each outcome that the disk has refused.
+  internal save_outcomes()
+
   internal check_promotion(release: Str, now: MonotonicTime) readonly fails PromotionRefused
   internal statuses(now: MonotonicTime) readonly -> List<Status>
   internal statuses_of(release: Str, now: MonotonicTime) readonly -> List<Status>
@@ -257,7 +261,7 @@ pub fn Hooks.report(
 // all ended. They run side by side, but one that hangs keeps this from returning until it times
 // out, and so holds up the retries that your next call would make. Give each a short
 // `attempt_timeout`, or use `run_until_canceled`. If a saved queue's disk refuses a write, that's
-// logged, and the rest is left for the next call.
+// logged, and the rest is left for the next call. It tries again to save outcomes as it returns.
 pub fn Hooks.run_due(self) uses Queue, Clock, tasks {
   claim Hooks.run_due_at.calls.size == 1
   claim never uses Queue.start_next except [Hooks.run_due_at]
@@ -275,6 +279,7 @@ fn Hooks.run_due_at(self, now: MonotonicTime) {
   claim before Queue.start_next(keys, _) { @has_exactly(keys) }
 
   keys = @keys()
+  _runner = Runner {}
   tasks.workers(
     max_tasks: tasks.unlimited,
     () => if start_next(keys, now) is some(running) { :ok(running) } else { :done },
@@ -292,10 +297,15 @@ pub fn Hooks.run_until_canceled(self) uses Queue, Clock, tasks {
   claim before Queue.next_due(keys) { @has_exactly(keys) }
 
   keys = @keys()
+  _runner = Runner {}
 
   // With any limit, enough announcements that hang would keep a rollback from starting.
   tasks.workers(max_tasks: tasks.unlimited, () => wait_for_next(keys), running => @run(running))
 }
+
+// The program may exit as soon as a runner has ended, and an outcome that's still unsaved would
+// then count as an interrupted attempt. So however a runner ends, the disk gets one more try.
+unique type Runner {} cleanup Queue.save_outcomes()
 
 fn wait_for_next(keys: [HookKey]) -> tasks.Next<Running> {
   claim before Queue.start_next(_, now) { Clock.monotonic returned now }

@@ -248,6 +248,9 @@ type Backlog = List<Work> where 1 <= it.size <= 4
 
 fn hooks_for(backlog: [Work]) -> Hooks {
   var hooks = Hooks()
+
+  // This starts first, before the disk can refuse that, and keeps a runner going until it's ended.
+  hooks.on(:failed, :pause, "hang", _ => { _ = tasks.sleep(1h) })
   for number, work in backlog {
     hooks.on(:failed, :rollback, "undo {number}", Retry { max_attempts: 1 }, _ => {
       if tasks.sleep(100ms * work.tenths) is not :woke { return }
@@ -256,8 +259,6 @@ fn hooks_for(backlog: [Work]) -> Hooks {
     })
   }
 
-  // This keeps either runner going until the test ends it.
-  hooks.on(:failed, :pause, "hang", _ => { _ = tasks.sleep(1h) })
   hooks
 }
 
