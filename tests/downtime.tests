@@ -65,6 +65,25 @@ test "a wait runs on while the program is down, and doubling goes on from it" {
   }
 }
 
+test "a run of waits carries over a restart, and doubling goes on from the last" {
+  with Queue = open_queue(folder()) {
+    _ = report(retry: Retry { first_delay: 10s })
+    run_due(be_busy)
+    Clock.advance(10s)
+    run_due(() => ask_for(30s))
+    Clock.advance(30s)
+    run_due(() => ask_for(5m))
+  }
+
+  Clock.advance(2m)
+  with Queue = open_queue(folder()) {
+    expect undo_of() == "is retrying in {3m}, attempts: 3 of 5, last error: rate limited"
+    Clock.advance(3m)
+    run_due(be_busy)
+    expect undo_of() == "is retrying in {10m}, attempts: 4 of 5, last error: busy"
+  }
+}
+
 test "after the clock is set back, a retry waits its delay and a queued action is due" {
   with Queue = open_queue(folder()) {
     fail_at_noon()
