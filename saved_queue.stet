@@ -18,6 +18,7 @@ import ./status { Status }
 import ./verdicthooks { Queue }
 
 const origin = MonotonicTime.distant_past()
+const year = 24h * 365
 const pause_after_refusal = 1s
 
 // The disk refused a new verdict. Nothing has been queued, so report it again. If it has a
@@ -50,6 +51,7 @@ internal locked type SavedQueue {
   // Each release's verdicts that had a rollback, and that the disk has refused in this run.
   refused: Map<Text, Set<Report>> = Map(),
 }
+  claim @age_when_opened >= 0s
   claim every method {
     every report: Report {
       if (old self).was_refused(report) { @was_refused(report) }
@@ -140,6 +142,15 @@ fn replay(edit ledger: Ledger, change: Change) -> Bool {
 
 // Converts a reading of the monotonic clock to the queue's clock.
 fn SavedQueue.queue_time(self, time: MonotonicTime) -> MonotonicTime {
+  // Sums of times are clamped. But whatever earlier runs did, the queue's clock keeps pace, and has
+  // room for the whole of any delay that ends within 35,000 years of the opening.
+  claim every delay: Duration {
+    elapsed = (time - @opened).micros() + delay.micros()
+    if time >= @opened and delay >= 0s and elapsed <= 35_000 * year.micros() {
+      (result + delay - origin).micros() == @age_when_opened.micros() + elapsed
+    }
+  }
+
   origin + (@age_when_opened + (time - @opened))
 }
 

@@ -64,3 +64,83 @@ test "a delay is kept after 6 starts with the clock in the year 9999" {
     expect undo_of() == "is retrying in 10s, attempts: 1 of 5, last error: busy"
   }
 }
+
+type Setting = earliest | epoch | noon | end_of_9999 | latest | other(Moment)
+
+fn set_clock(setting: Setting) {
+  Clock.set(match setting {
+    :earliest => Moment.epoch() - 24h * 365 * 20_000
+    :epoch => Moment.epoch()
+    :noon => noon
+    :end_of_9999 => end_of_9999
+    :latest => Moment.epoch() + 24h * 365 * 20_000
+    :other(moment) => moment
+  })
+}
+
+table Wait | time: Duration {
+  short    | 45s
+  years    | 24h * 365 * 100
+  ages     | 24h * 365 * 20_000
+}
+
+// A disk that's full as the queue opens may be mended before the program reports its verdict.
+type Space = enough | full_at_first | full
+
+data Program { at_opening: Setting, later: Setting?, space: Space, wait: Wait? }
+
+type Programs = List<Program> where it.size <= 12
+
+// A rollback that's waiting. Times are in microseconds, on a clock that can't run out.
+data Pending { release: Text, due: i128 }
+
+fn expect_due(pending: [Pending], now: i128) {
+  for Pending { release, due } in pending {
+    [status] = verdicthooks.actions_of(release) else panic("the release has one action")
+    expect status.next_attempt_in is some(time) and time.micros() == max(due - now, 0)
+  }
+}
+
+test "after any history of clocks, each retry is due just when it should be, and in order" (
+  programs: Programs,
+) {
+  patient = Retry { max_attempts: 99, max_delay: Wait.ages.time }
+  var pending = List<Pending>(), delays = Map<Text, Duration>(), saved: (Moment, i128)? = none
+  for number, program in programs {
+    set_clock(program.at_opening)
+    Fs.fullness = if program.space is :enough or number == 0 { :not_full } else { :full }
+    with Queue = open_queue(folder()) {
+      var now: i128 = if saved is some((time_of_day, then)) {
+        then + max(Clock.now() - time_of_day, 0s).micros()
+      } else {
+        0
+      }
+
+      expect_due(pending, now)
+      if program.space is :full { continue }
+
+      Fs.fullness = :not_full
+      if program.later is some(setting) { set_clock(setting) }
+      Clock.advance(1s)
+      now += 1s.micros()
+      _ = report("release-{number}", retry: patient)
+      pending.push(Pending { release: "release-{number}", due: now })
+      saved = (Clock.now(), now)
+
+      wait = program.wait else continue
+      earlier = Traffic.undo.calls.size
+      expected = pending.filter(each => each.due <= now).sorted_by(each => each.due)
+      run_due(() => ask_for(wait.time))
+      expect Traffic.undo.calls[earlier..].map(call => call.args.attempt.release)
+        == expected.map(each => each.release)
+
+      for edit each in pending {
+        if each.due > now { continue }
+        delays[each.release] = max(wait.time, delays.get(each.release) else 0s)
+        each.due = now + delays[each.release].micros()
+      }
+
+      expect_due(pending, now)
+    }
+  }
+}
