@@ -14,10 +14,11 @@
 8. A crash takes back nothing that a saved queue has answered or shown: no accepted verdict, counted attempt or outcome.
 9. A restart of a saved queue never lets a refused release through before its rollbacks have succeeded. It does forget a refusal under rule 13.
 10. However many restarts there are, no action of a saved queue is attempted past its limit, or again once it's been listed as done.
-11. Once a failure with a wait is listed, that action isn't attempted again until the wait is over, up to its longest delay.
+11. Once a failure with a wait is listed, that action isn't attempted again until the wait is over, up to its longest delay. But time spent down is read from the clock, so one that's wrong at an opening can end a wait early.
 12. An action that never asks for a wait gets its first delay, and then twice the one before, up to its longest.
 13. While a queue stays open, a release is never allowed if a verdict with a rollback was reported for it and hasn't been saved.
 14. Two programs never both save to one folder, even if its "lock" is deleted.
+15. No history of clock settings makes an open queue cut short a delay that began after it opened.
 
 ## Other rules
 - Two reports are the same verdict only if their release, stage, verdict and analysis id all match. Names and ids are compared exactly.
@@ -50,6 +51,7 @@
 - The time that the program was down is the time of day at the opening less that of the last save. It counts toward every delay, and what came due meanwhile keeps its order. If it's negative, it counts as none, and delays go on from that opening.
 - A wait is saved with its outcome, and outlasts a restart like any delay. Folders from before there were waits open with the same actions and times.
 - While the queue is open, setting the clock moves nothing.
+- A delay that would end more than 35,000 years after the opening may end then.
 - While the disk refuses writes, a new report fails with the reason and queues nothing, and no attempt is made or counted. A repeat is still answered as a duplicate, and lists and promotion checks go on.
 - If a report that fails would have queued a rollback, its release is refused, saying that a verdict couldn't be saved, until that same verdict is accepted. From then on its rollbacks decide. Lists don't show it.
 - An attempt whose outcome can't be saved stays listed as running. Any runner saves that outcome later, even one without its hook, and its delay is still counted from the attempt's end.

@@ -122,10 +122,11 @@ A saved queue has these too:
 - Each report takes one sync of the disk, and each attempt two. Meanwhile the queue is locked and that core runs nothing else, so a disk that hangs holds up lists and promotion checks too.
 - Nothing is ever removed. The folder grows by about 100 bytes and the error's text for each attempt, and opening reads all of it. On our machine, 100,000 actions opened in 0.1 s with one attempt each, and in 1.1 s with 20 each.
 - An attempt that worked is made again if the program dies before its outcome is saved, or is abandoned if that was its last. So make your actions safe to repeat. **The same goes if the disk still refuses that outcome as the last runner ends,** and the queue is then closed. The runner returns normally, so before you exit, look in `actions()` for any that's still running.
+- Time spent down is read from the clock, so **one that's wrong at an opening can end a wait or a delay early**. It never shortens one that begins after that opening.
 - If the clock is set while the queue is open, and nothing is saved after that, the next opening takes the change for time spent down.
 - After a crash, or if "lock" was deleted, opening may have to copy the queue's file, and fails if the disk refuses that.
 - If the disk refuses a change and then refuses to remove it too, a restart may find it. A report that failed is then a duplicate, with all of its actions, and a start counts as an interrupted attempt.
-- Folders from before `RetryAfter` open as they did. But once a wait is saved in a folder, a version from before then refuses it as damaged.
+- Folders from before `RetryAfter` open as they did. But once a wait is saved in a folder, a version from before then refuses it as damaged. So may any earlier version, once the clock's jumps forward at a folder's openings add up to 1,000 years.
 - There's no tool to repair a damaged queue. Back up and restore the whole folder, and only while it's closed.
 
 ## Testing your hooks

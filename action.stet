@@ -63,7 +63,7 @@ internal type Action {
 
   claim @delay == 0s or @delay >= @plan.retry.first_delay
   claim @delay <= @plan.retry.max_delay
-  claim every method { @follows(old self) }
+  claim every method except [reschedule] { @follows(old self) }
 
 // Says how an action may change: it keeps its purpose, each start is counted, nothing is counted
 // back, only an attempt can end it, and an end is final.
@@ -76,6 +76,20 @@ internal spec fn Action.follows(self, earlier: Action) -> Bool {
         identical(self, earlier) or (@progress is :running and @attempts == earlier.attempts + 1)
       :running => @attempts == earlier.attempts
       :done | :abandoned => identical(self, earlier)
+    }
+}
+
+// Says that nothing has changed, except perhaps when a waiting action is due.
+internal spec fn Action.is_rescheduled(self, earlier: Action) -> Bool {
+  @report == earlier.report
+    and @plan == earlier.plan
+    and @attempts == earlier.attempts
+    and @delay == earlier.delay
+    and @last_error == earlier.last_error
+    and if earlier.progress is :waiting(_) {
+      @progress is :waiting(_)
+    } else {
+      @progress == earlier.progress
     }
 }
 
@@ -96,6 +110,13 @@ internal fn Action.blocks_promotion(self) -> Bool {
 
 internal fn Action.is_making(self, attempt: Int) -> Bool {
   @progress is :running and @attempts == attempt
+}
+
+internal fn Action.reschedule(edit self, due: MonotonicTime) {
+  require @progress is :waiting(_)
+  claim @is_rescheduled(old self) and @progress == :waiting(due)
+
+  @progress = :waiting(due)
 }
 
 // An attempt is counted as it starts, since one that's interrupted may still have had its effect.

@@ -81,7 +81,7 @@ internal type Ledger {
     every report in old @reported { @reported.has(report) }
   }
 
-  claim every method {
+  claim every method except [rewind] {
     every id: Id<Action> {
       if (old @actions).get(id) is some(earlier) {
         @actions.get(id) is some(action) and action.follows(earlier)
@@ -276,6 +276,42 @@ internal fn Ledger.finish(
   if action.progress is :waiting(due) {
     @schedules.get_or_insert(action.hook_key(), Heap()).push(Appointment { due, id }, is_earlier)
     @scheduled.wake_all()
+  }
+}
+
+// Moves every action to a clock that has been set back, from `from` to `to`. One that's overdue may
+// be so by more than that clock can show, so those just keep their order, a microsecond apart.
+internal fn Ledger.rewind(edit self, from: MonotonicTime, to: MonotonicTime) {
+  proved require to <= from
+
+  // No action changes, and each has just as long left to wait.
+  claim every id: Id<Action> {
+    if (old @actions).get(id) is some(earlier) {
+      @actions.get(id) is some(action)
+        and action.is_rescheduled(earlier)
+        and if earlier.progress is :waiting(was_due) and action.progress is :waiting(due) {
+          max(due - to, 0s) == max(was_due - from, 0s)
+        }
+    }
+  }
+
+  overdue = @actions.values
+    .filter_map(action => if action.progress is :waiting(due) and due <= from { due } else { none })
+    .sorted()
+
+  @schedules = Map()
+  for position in 0..@actions.size() {
+    id = @actions.id_at(position)
+    edit action = @actions.at(id)
+    :waiting(was_due) = action.progress else continue
+    due = if was_due > from {
+      to + (was_due - from)
+    } else {
+      to - 1us * (overdue.size - overdue.partition_point(other => other < was_due))
+    }
+
+    action.reschedule(due)
+    @schedules.get_or_insert(action.hook_key(), Heap()).push(Appointment { due, id }, is_earlier)
   }
 }
 

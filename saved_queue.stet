@@ -3,8 +3,10 @@
 // folder restores.
 //
 // Monotonic times mean nothing to another run, so this ledger is given times from the queue's own
-// clock. That starts at `origin` when the folder is made, and never goes back. It follows the
-// monotonic clock while the queue is open, and the time of day while it isn't.
+// clock. That starts at `origin` when the folder is made. It follows the monotonic clock while the
+// queue is open, and the time of day while it isn't, but only forward. So a time of day that's
+// often wrong would run it to the end of its range, and an opening that finds it past `max_age`
+// rewinds it.
 
 import bytes { Bytes }
 import grants
@@ -19,6 +21,8 @@ import ./verdicthooks { Queue }
 
 const origin = MonotonicTime.distant_past()
 const year = 24h * 365
+const max_age = year * 1_000
+const age_after_rewind = year  // This leaves room before it for what's overdue.
 const pause_after_refusal = 1s
 
 // The disk refused a new verdict. Nothing has been queued, so report it again. If it has a
@@ -30,20 +34,22 @@ NotSaved is Shown {
 }
 
 // One of the journal's records, which is saved whole or not at all. Each Duration in it is a time
-// on the queue's clock, and `saved_at` is no earlier than the others.
+// on the queue's clock, and `saved_at` is no earlier than the others, except one it's rewound from.
 data Entry is Bytes { saved_at: Duration, time_of_day: Moment, changes: List<Change> }
 
 // An action is named by its position among all of them.
-type Change = reported(Reporting) | started(Size) | ended(Ending)
+type Change = reported(Reporting) | started(Size) | ended(Ending) | rewound(Rewinding)
 
 data Reporting { report: Report, plans: List<Plan>, at: Duration }
 data Ending { position: Size, attempt: Int, outcome: Outcome, at: Duration }
+data Rewinding { from: Duration, to: Duration } where to <= from
 
 internal locked type SavedQueue {
   ledger: Ledger,
   journal: Journal,
   opened: MonotonicTime,
   age_when_opened: Duration,
+  unsaved_rewind: List<Change>,  // The ledger has had this, so it goes first in the next save.
   unsaved: Map<Id<Action>, Ending> = Map(),  // The ledger still has these attempts as running.
   paused_until: MonotonicTime = origin,  // A background runner leaves the disk alone until then.
   logged: io.Error? = none,  // The disk's latest refusal, unless it has worked since.
@@ -51,7 +57,7 @@ internal locked type SavedQueue {
   // Each release's verdicts that had a rollback, and that the disk has refused in this run.
   refused: Map<Text, Set<Report>> = Map(),
 }
-  claim @age_when_opened >= 0s
+  claim 0s <= @age_when_opened <= max_age
   claim every method {
     every report: Report {
       if (old self).was_refused(report) { @was_refused(report) }
@@ -76,11 +82,21 @@ internal fn open(take folder: grants.Writable) -> SavedQueue fails NotOpened {
   })
 
   downtime = if time_of_day is some(then) { Clock.now() - then } else { 0s }
+  var age = (origin + saved_at + max(downtime, 0s)) - origin, unsaved_rewind = List<Change>()
+
+  // Saving this now would make a wrong time of day last, even if nothing else were saved.
+  if age > max_age {
+    ledger.rewind(origin + age, origin + age_after_rewind)
+    unsaved_rewind.push(:rewound(Rewinding { from: age, to: age_after_rewind }))
+    age = age_after_rewind
+  }
+
   var queue = SavedQueue {
     ledger,
     journal: file,
     opened: Clock.monotonic(),
-    age_when_opened: saved_at + max(downtime, 0s),
+    age_when_opened: age,
+    unsaved_rewind,
   }
 
   // If the clock has been set back, later openings have to count from this one, or no time would
@@ -116,7 +132,12 @@ fn replay(edit ledger: Ledger, change: Change) -> Bool {
   claim every report in (old ledger).reported { ledger.reported.has(report) }
   claim every id: Id<Action> {
     if (old ledger).actions.get(id) is some(earlier) {
-      ledger.actions.get(id) is some(action) and action.follows(earlier)
+      ledger.actions.get(id) is some(action)
+        and if change is :rewound(_) {
+          action.is_rescheduled(earlier)
+        } else {
+          action.follows(earlier)
+        }
     }
   }
 
@@ -135,6 +156,11 @@ fn replay(edit ledger: Ledger, change: Change) -> Bool {
       action = ledger.actions.values.get(position) else return false
       if not action.is_making(attempt) { return false }
       ledger.finish(ledger.actions.id_at(position), attempt, outcome, origin + at)
+      true
+    }
+
+    :rewound(Rewinding { from, to }) => {
+      ledger.rewind(origin + from, origin + to)
       true
     }
   }
@@ -161,11 +187,14 @@ fn SavedQueue.monotonic_time(self, time: MonotonicTime) -> MonotonicTime {
 fn SavedQueue.save(edit self, take changes: List<Change>) fails io.Error {
   claim succeeds == Journal.append returned _
   claim before Journal.append(_, record) {
-    bytes.try_decode<Entry>(record) is some(entry) and entry.changes == old changes
+    bytes.try_decode<Entry>(record) is some(entry)
+      and entry.changes == old @unsaved_rewind + old changes
   }
 
   saved_at = @queue_time(Clock.monotonic()) - origin
-  @journal.append(bytes.encode(Entry { saved_at, time_of_day: Clock.now(), changes }))
+  entry = Entry { saved_at, time_of_day: Clock.now(), changes: @unsaved_rewind + changes }
+  @journal.append(bytes.encode(entry))
+  @unsaved_rewind = []
   @logged = none
 }
 
