@@ -1,12 +1,13 @@
 // Opening a queue that was closed normally, on a disk that has since stopped taking writes.
 
 import file_details
+import io
 import runs
 import system { FakeDisk, FakeLog }
 import verdicthooks {
   Hooks, NotOpened, NotSaved, PromotionRefused, Queue, actions, check_promotion, open_queue,
 }
-import ./undo { Traffic, folder, is_refused, report, run_due, succeed, undo_of }
+import ./undo { Traffic, be_busy, folder, is_refused, report, run_due, succeed, undo_of }
 
 with verdicthooks, Fs, Disk, FileInfo, FileControl = FakeDisk.new(), Log = FakeLog.new()
 
@@ -47,4 +48,67 @@ test "a read-only queue opens, answers and keeps others out, and saves once it's
 
   with Queue = open_queue(folder()) { run_due(succeed) }
   expect Traffic.undo.calls.map(call => call.args.attempt.number) == [1]
+}
+
+type Refusal = full | failing_syncs | failing_changes | read_only(Place)
+
+fn refuse(refusal: Refusal) {
+  match refusal {
+    :full => Fs.fullness = :full
+    :failing_syncs => Fs.syncs_before_failure = 0
+    :failing_changes => Fs.failing_changes = List.filled(100, 0)
+    :read_only(place) => make_read_only([place])
+  }
+}
+
+fn mend_disk() {
+  Fs.fullness = :not_full
+  Fs.syncs_before_failure = none
+  Fs.failing_changes = []
+  make_writable()
+}
+
+// An opening tries to save the failure of an attempt that was running, and a clock that's set back.
+type Past = queued | done | retrying | running
+
+test "however the disk refuses writes, a queue opens as it was left, and keeps others out" (
+  past: Past,
+  is_clock_set_back: Bool,
+  refusals: List<Refusal>,
+) {
+  var was_refused = true
+  with Queue = open_queue(folder()) {
+    _ = report()
+    match past {
+      :queued => {}
+      :done => run_due(succeed)
+      :retrying => run_due(be_busy)
+      :running => run_due(() => refuse(:full))
+    }
+
+    was_refused = is_refused()
+  }
+
+  mend_disk()
+  if is_clock_set_back { Clock.set(Clock.now() - 1h) }
+  for refusal in refusals { refuse(refusal) }
+  with Queue = open_queue(folder()) {
+    [status] = actions() else panic("there's one action")
+    expect status.state.name == past.name or (past is :running and status.state is :retrying)
+    expect is_refused() == was_refused and report() == :duplicate
+    expect open_queue(folder()) fails NotOpened.in_use
+
+    mend_disk()
+    expect open_queue(folder()) fails NotOpened.in_use
+    _ = report("web-1.0") catch failure {
+      expect "{failure}".contains("open the queue again")
+      expect refusals.any(refusal => refusal is :read_only(:lock | :records))
+      expect check_promotion("web-1.0") fails PromotionRefused { .. }
+    }
+
+    io.remove("state/queue/lock")
+    expect open_queue(folder()) fails NotOpened.in_use
+  }
+
+  with Queue = open_queue(folder()) { expect report("web-2.0") == :accepted }
 }
