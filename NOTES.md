@@ -60,4 +60,5 @@
 - A program whose "lock" is deleted carries on. That file says how much is known to have been saved whole, so the next opening is like one after a crash.
 - Opening fails, and loses nothing, if the folder is open elsewhere, or if what's saved is unreadable or damaged. Only a last change that looks half written is dropped. A change that's known to have been saved whole never counts as that.
 - A queue opens while the disk refuses writes, unless it's new or a crash left its last change in doubt. An interrupted attempt is then listed as running until its failure can be saved.
+- A queue whose files were read-only as it opened keeps other programs out like any other. It saves nothing until it's opened again, and its reason for not saving says so.
 - The time to save a change doesn't grow with the queue, and 100,000 actions open in a few seconds.

@@ -103,6 +103,7 @@ A `Channel` does the same by answering `:retry_after("rate limited", 60s)` in pl
 - While the disk refuses writes, a new report fails and queues nothing, so **make it again**. No attempt starts, and one that ends stays listed as running until a runner can save its outcome. The reason is logged, `run_due` returns, and `run_until_canceled` tries again each second. Lists and promotion checks go on.
 - A runner tries once more to save such outcomes as it returns or is canceled. If the disk works by then, none is left unsaved, and the program may exit.
 - If a report that failed would have queued a rollback, its release is refused until that same verdict is reported again and accepted. Meanwhile the refusal says that a verdict couldn't be saved, its `rollbacks` is empty, and lists don't show the verdict. **A restart forgets this refusal,** and so does closing the queue and opening it again, so repeat the report before you promote.
+- A queue that was closed normally opens on a disk that refuses writes, even one that's read-only, and still keeps other programs out. If its files were read-only, **it can't save until you close it and open it again**, and its reason for not saving says so.
 - `open_queue` fails with `NotOpened`, which is `:in_use`, `:damaged` or `:disk`. It then loses nothing, and it never starts empty instead. Only a last change that looks half written is dropped.
 
 ### Limits

@@ -10,7 +10,7 @@
 
 import grants
 import io
-import system { Disk, Lock }
+import system { Disk, FsError, Lock, OpenMode }
 import ./frames { Damaged }
 
 const records_name: Str = "queue"
@@ -35,6 +35,7 @@ internal unique type Journal {
   file: io.File,
   size: Size,             // This much of the file is confirmed.
   may_have_excess: Bool,  // A crash or a failed write may have left more than that.
+  read_only: FsError?,    // This is why a file could only be opened for reading, if one could.
 }
 
 // Opens the journal in `folder`, and creates either if it's missing. Each record is passed to
@@ -51,9 +52,14 @@ internal fn open(take folder: grants.Writable, replay: fn([u8]) -> Bool) -> Jour
 }
 
 fn lock_and_replay(edit folder: grants.Writable, replay: fn([u8]) -> Bool) -> Journal {
-  folder.make_folders(".")
-  lock = folder.open(lock_name, :open_or_create, none)
-  lock_alone(lock, :exclusive)
+  // This syncs even a folder that's there, but one that has a queue was synced before it got that.
+  folder.make_folders(".") catch error {
+    if not (folder.readable.exists(records_name) catch _ { false }) { fail error }
+  }
+
+  var read_only: FsError? = none
+  lock = open_or_read(edit folder, lock_name, :open_or_create, edit read_only)
+  lock_alone(lock, if read_only is none { :exclusive } else { :shared })
   folder_lock = folder.open(".", :read, none)
   lock_alone(folder_lock, :shared)
 
@@ -73,8 +79,22 @@ fn lock_and_replay(edit folder: grants.Writable, replay: fn([u8]) -> Bool) -> Jo
     note_confirmed(lock, size)
   }
 
-  file = folder.open(records_name, :write, none)
-  Journal { folder_lock, lock, file, size, may_have_excess: true }
+  file = open_or_read(edit folder, records_name, :write, edit read_only)
+  Journal { folder_lock, lock, file, size, may_have_excess: true, read_only }
+}
+
+// If the file may not be written, this opens it for reading instead, and says why in `read_only`.
+fn open_or_read(
+  edit folder: grants.Writable,
+  name: Str,
+  mode: OpenMode,
+  edit read_only: FsError?,
+) -> io.File fails io.Error {
+  folder.open(name, mode, none) catch error {
+    if error.reason is not :denied | :read_only { fail error }
+    read_only = error.reason
+    folder.open(name, :read, none) catch _ { fail error }
+  }
 }
 
 // What's only open for reading can only take a shared lock. Looking for another after taking it
@@ -116,6 +136,11 @@ internal fn Journal.append(edit self, record: [u8]) fails io.Error {
 
   // A record that has been confirmed is never cut off.
   claim before Disk.truncate_and_reopen(_, size) { size == old @size }
+
+  if @read_only is some(reason) {
+    path = "{records_name} (it was opened read-only, so open the queue again to save)"
+    fail io.Error { path, reason }
+  }
 
   if @may_have_excess { @cut_excess() }
 

@@ -91,7 +91,9 @@ test "however the disk refuses writes, a queue opens as it was left, and keeps o
 
   mend_disk()
   if is_clock_set_back { Clock.set(Clock.now() - 1h) }
-  for refusal in refusals { refuse(refusal) }
+
+  // Modes are changed first, while the disk still takes changes.
+  for refusal in refusals.sorted_by(each => each is not :read_only(_)) { refuse(refusal) }
   with Queue = open_queue(folder()) {
     [status] = actions() else panic("there's one action")
     expect status.state.name == past.name or (past is :running and status.state is :retrying)
@@ -111,4 +113,33 @@ test "however the disk refuses writes, a queue opens as it was left, and keeps o
   }
 
   with Queue = open_queue(folder()) { expect report("web-2.0") == :accepted }
+}
+
+// Earlier versions only locked the file "lock".
+fn lock_as_before() -> io.File? {
+  var place = folder()
+  file = place.open("lock", :open_or_create, none)
+  if Disk.lock(file.handle, 0, 1, :exclusive) is :done { file } else { none }
+}
+
+test "a program with an earlier version is kept out, and keeps this one out" {
+  places: List<Place> = each([], copy Place.all[..])
+  _ = open_queue(folder())
+  make_read_only(places)
+  with Queue = open_queue(folder()) {
+    make_writable()
+    expect lock_as_before() is none
+  }
+
+  _earlier = lock_as_before() else panic("the queue is closed")
+  make_read_only(places)
+  expect open_queue(folder()) fails NotOpened.in_use
+}
+
+test "a read-only folder doesn't open if it's new, or if nothing says how much was saved whole" {
+  with Queue = open_queue(folder()) { _ = report() }
+  io.remove("state/queue/lock")
+  if each(true, false) { io.remove("state/queue/queue") }
+  make_read_only([:directory])
+  expect open_queue(folder()) fails NotOpened.disk(io.Error { reason: :denied, .. })
 }
