@@ -279,6 +279,18 @@ internal fn Ledger.finish(
   }
 }
 
+spec fn is_rewound(
+  action: Action,
+  earlier: Action,
+  from: MonotonicTime,
+  to: MonotonicTime,
+) -> Bool {
+  action.is_rescheduled(earlier)
+    and if earlier.progress is :waiting(was_due) and action.progress is :waiting(due) {
+      max(due - to, 0s) == max(was_due - from, 0s)
+    }
+}
+
 // Moves every action to a clock that has been set back, from `from` to `to`. One that's overdue may
 // be so by more than that clock can show, so those just keep their order, a microsecond apart.
 internal fn Ledger.rewind(edit self, from: MonotonicTime, to: MonotonicTime) {
@@ -287,11 +299,7 @@ internal fn Ledger.rewind(edit self, from: MonotonicTime, to: MonotonicTime) {
   // No action changes, and each has just as long left to wait.
   claim every id: Id<Action> {
     if (old @actions).get(id) is some(earlier) {
-      @actions.get(id) is some(action)
-        and action.is_rescheduled(earlier)
-        and if earlier.progress is :waiting(was_due) and action.progress is :waiting(due) {
-          max(due - to, 0s) == max(was_due - from, 0s)
-        }
+      @actions.get(id) is some(action) and is_rewound(action, earlier, from, to)
     }
   }
 
@@ -301,6 +309,41 @@ internal fn Ledger.rewind(edit self, from: MonotonicTime, to: MonotonicTime) {
 
   @schedules = Map()
   for position in 0..@actions.size() {
+    invariant identical(@actions.ids(), (old @actions).ids())
+    invariant @links.joins(@releases.by_id, @actions)
+    invariant every id: Id<Action> {
+      if (old @actions).get(id) is some(earlier) {
+        @actions.get(id) is some(action)
+          and @actions.position_of(id) == (old @actions).position_of(id)
+          and if @actions.position_of(id) < position {
+            is_rewound(action, earlier, from, to)
+          } else {
+            action == earlier
+          }
+      } else {
+        not @actions.has(id)
+      }
+    }
+
+    // The schedules have just the actions that have been moved.
+    invariant every key, schedule in @schedules {
+      is_heap(schedule.items(), is_earlier) and every appointment in schedule.items() {
+        @actions.get(appointment.id) is some(action)
+          and @actions.position_of(appointment.id) < position
+          and action.progress == :waiting(appointment.due)
+          and action.hook_key() == key
+      }
+    }
+
+    invariant every id: Id<Action> {
+      if @actions.get(id) is some(action)
+          and @actions.position_of(id) < position
+          and action.progress is :waiting(due) {
+        @schedules.get(action.hook_key()) is some(schedule)
+          and schedule.items().count(each => each == Appointment { due, id }) == 1
+      }
+    }
+
     id = @actions.id_at(position)
     edit action = @actions.at(id)
     :waiting(was_due) = action.progress else continue

@@ -58,11 +58,10 @@ internal locked type SavedQueue {
   refused: Map<Text, Set<Report>> = Map(),
 }
   claim 0s <= @age_when_opened <= max_age
-  claim every method {
-    every report: Report {
-      if (old self).was_refused(report) { @was_refused(report) }
-    }
+  claim every release, reports in @refused {
+    every report in reports { report.release == release }
   }
+  claim every method except [record] { identical(@refused, old @refused) }
 
 spec fn SavedQueue.was_refused(self, report: Report) -> Bool {
   @refused.get(report.release) is some(reports) and reports.has(report)
@@ -231,6 +230,10 @@ fn SavedQueue.pause(edit self, reason: io.Error) {
 }
 
 fn SavedQueue.has_unsaved_verdict(self, release: Str) -> Bool {
+  claim result == any report: Report {
+    report.release == release and @was_refused(report) and not @ledger.reported.has(report)
+  }
+
   @refused.get(release) is some(reports) and reports.any(report => not @ledger.reported.has(report))
 }
 
