@@ -1,8 +1,8 @@
 # Release Verdict Hooks
 
-A Stet package for staged rollouts. You register rollback, pause and announcement actions for each canary verdict (`:pass`, `:degraded` or `:failed`). It queues them when a verdict arrives, runs them later with retries, and refuses to promote a release while any of its rollbacks is unfinished or has been abandoned.
+A Stet package for staged rollouts. You register rollback, pause and announcement actions for each canary verdict (`:pass`, `:degraded` or `:failed`). It queues them when a verdict arrives, runs them later with retries, and refuses to promote a release while any of its rollbacks is unfinished or has been abandoned, or couldn't be saved.
 
-The queue is saved in a folder, so its verdicts, actions and refusals outlast a restart, a kill or a power cut.
+The queue is saved in a folder, so its accepted verdicts, their actions and their refusals outlast a restart, a kill or a power cut.
 
 ## Using it
 
@@ -186,7 +186,7 @@ test "a retry's delay runs on while the program is down"
 
 ## What's proved
 
-These are proved of the queue's ledger, which keeps the records and makes each decision. A queue in memory passes each call straight to it, and a saved queue does so for promotion checks and lists. That a saved queue gives it every start and outcome, at the right time, is only tested.
+These are proved of the queue's ledger, which keeps the records and makes each decision. A queue in memory passes each call straight to it, and a saved queue does so for lists, and for promotion checks unless a verdict couldn't be saved. That a saved queue gives it every start and outcome, at the right time, is only tested.
 
 - It refuses a promotion exactly when that release has a rollback, under any id, that hasn't succeeded. The refusal lists each such rollback, and no other action.
 - A new verdict queues one action for each that it's given, and a repeated one changes nothing. A verdict only counts as a repeat if that same one was reported before, with the same id.
@@ -201,10 +201,13 @@ These are proved of the queue's ledger, which keeps the records and makes each d
 These are proved of a saved queue within one run. That a restart finds what was saved is only tested.
 
 - It only accepts a verdict once it has saved that verdict and all of its actions as one change. A report that fails queues nothing.
+- Once a report that would have queued a rollback has failed, it refuses that release until the same verdict has been accepted. It adds no other refusal to the ledger's.
 - It only gives a runner an attempt once it has saved that start, and doesn't count one whose start it couldn't save.
 - It only records an outcome once it has saved a change that has it. That this names the right action is only tested.
+- Asked to save the outcomes that the disk had refused, it leaves none unless a save fails again. That each runner asks as it ends is only tested.
 - A save only succeeds after a write of its change, and then a sync that the disk has confirmed.
 - As it opens, restoring one change never takes back a verdict, a counted attempt or an outcome that an earlier one restored.
+- Whatever the time of day was in earlier runs, its own clock has room for any delay that ends within 35,000 years of the opening. Rewinding that clock to make room leaves each action just as long to wait. That an opening rewinds it from the right time, and that overdue actions keep their order, is only tested.
 
 These are proved of the calls around the queue:
 
@@ -233,12 +236,13 @@ No index, sum or lookup in the package can panic, apart from explicit checks tha
 - That the runners keep asking for work, wake on time and otherwise stay idle, and that a runner starts an action while others hang in a wait. That's tried with 10,000 of them.
 - That a save writes and syncs the right file, in a form that reads back, and that neither it nor the cleanup after a failed one harms an earlier save.
 - That opening restores just what was there, after a kill or a power cut at any point, tells damage from a half-written change, and never drops a change that was saved whole. So the rules that span a restart are tested, and not proved. So is opening a folder from before `RetryAfter`.
-- A saved queue's times, including waits, time spent down and a clock that's set back, its interrupted attempts, its lock, and how its runners outlast a failing disk.
+- A saved queue's times, including waits, time spent down and a clock that's often wrong, its interrupted attempts, and how its runners outlast a failing disk.
+- That only one program has a folder open, even once "lock" is deleted, and that a queue opens on a read-only disk.
 - Sharing a queue among tasks and cores.
 - The order of actions that are due together, and the order in a refusal or a release's list, where none is repeated.
 - That `Attempt.key` tells actions apart, the JSON of a `Status`, the wording of messages, and the fakes.
 
-The tests include comparisons with a plain model of two sets of hooks on one queue, in memory and across restarts, and with a worked-out timeline of every attempt on up to three cores. Others cut the power or refuse a write at each point of a run, and test/saved.sh kills a real process.
+The tests include comparisons with a plain model of two sets of hooks on one queue, in memory, across restarts and on a full disk, and with a worked-out timeline of every attempt on up to three cores. Others cut the power or refuse a write at each point of a run, and test/saved.sh kills a real process.
 
 ### What's checked at run time
 

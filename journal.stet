@@ -35,7 +35,7 @@ internal unique type Journal {
   file: io.File,
   size: Size,             // This much of the file is confirmed.
   may_have_excess: Bool,  // A crash or a failed write may have left more than that.
-  read_only: FsError?,    // This is why a file could only be opened for reading, if one could.
+  read_only: FsError?,    // If this is set, it's why a file could only be opened for reading.
 }
 
 // Opens the journal in `folder`, and creates either if it's missing. Each record is passed to
@@ -97,8 +97,8 @@ fn open_or_read(
   }
 }
 
-// What's only open for reading can only take a shared lock. Looking for another after taking it
-// does as well, since of any two programs, the one that looks last sees the other's.
+// Fails unless this handle has the only lock. One that's only open for reading has to take a shared
+// lock, so this then looks for another. Of two programs, the one that looks last sees the other's.
 fn lock_alone(file: io.File, mode: Lock) {
   claim if succeeds {
     Disk.lock returned :done and last Disk.is_locked returned :unlocked

@@ -34,7 +34,7 @@ NotSaved is Shown {
 }
 
 // One of the journal's records, which is saved whole or not at all. Each Duration in it is a time
-// on the queue's clock, and `saved_at` is no earlier than the others, except one it's rewound from.
+// on the queue's clock, and `saved_at` is no earlier than the others, except a rewind's `from`.
 data Entry is Bytes { saved_at: Duration, time_of_day: Moment, changes: List<Change> }
 
 // An action is named by its position among all of them.
@@ -83,7 +83,7 @@ internal fn open(take folder: grants.Writable) -> SavedQueue fails NotOpened {
   downtime = if time_of_day is some(then) { Clock.now() - then } else { 0s }
   var age = (origin + saved_at + max(downtime, 0s)) - origin, unsaved_rewind = List<Change>()
 
-  // Saving this now would make a wrong time of day last, even if nothing else were saved.
+  // A rewind waits for the next save, so that just opening the queue never saves a jump forward.
   if age > max_age {
     ledger.rewind(origin + age, origin + age_after_rewind)
     unsaved_rewind.push(:rewound(Rewinding { from: age, to: age_after_rewind }))
