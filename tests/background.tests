@@ -9,7 +9,7 @@ import tasks
 import verdicthooks {
   Hooks, PromotionRefused, Queue, Receipt, Retry, actions, check_promotion, open_queue,
 }
-import ./undo { ask_for, folder }
+import ./helpers { ask_for, folder }
 
 locked port Calls = CallLog { add, of }
 

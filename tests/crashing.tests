@@ -11,7 +11,7 @@ import verdicthooks {
   Hooks, NotOpened, NotSaved, PromotionRefused, Queue, Retry, Status, actions, check_promotion,
   open_queue,
 }
-import ./undo { folder }
+import ./helpers { folder }
 
 const releases: List<Text> = ["works", "flaky", "broken"]
 const max_attempts = 3

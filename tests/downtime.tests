@@ -2,7 +2,9 @@
 
 import system { FakeDisk, FakeLog }
 import verdicthooks { ManualClock, Queue, Retry, open_queue }
-import ./undo { Traffic, ask_for, be_busy, folder, is_refused, report, run_due, succeed, undo_of }
+import ./helpers {
+  Traffic, ask_for, be_busy, folder, is_refused, report, run_due, succeed, undo_of,
+}
 
 with verdicthooks, Fs, Disk, FileInfo, FileControl = FakeDisk.new(), Log = FakeLog.new()
 

@@ -3,7 +3,7 @@
 import io
 import system { FakeDisk }
 import verdicthooks { NotOpened, PromotionRefused, Queue, check_promotion, open_queue }
-import ./undo { folder, report, undo_of }
+import ./helpers { folder, report, undo_of }
 
 with verdicthooks, Fs, Disk, FileInfo, FileControl = FakeDisk.new()
 

@@ -5,7 +5,7 @@ import sim
 import system { FakeDisk, FakeLog }
 import tasks
 import verdicthooks { Hooks, NotOpened, NotSaved, Queue, RetryAfter, actions, open_queue }
-import ./undo { folder }
+import ./helpers { folder }
 
 // `promised` is the latest time that the queue has shown that it heard.
 type Limiter { asked: Map<Text, Moment> = Map(), promised: Moment = Moment.epoch() }

@@ -7,7 +7,8 @@ import system { FakeDisk, FakeLog }
 import verdicthooks {
   Hooks, NotOpened, NotSaved, PromotionRefused, Queue, actions, check_promotion, open_queue,
 }
-import ./undo { Traffic, be_busy, folder, is_refused, report, run_due, succeed, undo_of }
+import ./disk_helpers { Fault, break_disk, mend_disk }
+import ./helpers { Traffic, be_busy, folder, is_refused, report, run_due, succeed, undo_of }
 
 with verdicthooks, Fs, Disk, FileInfo, FileControl = FakeDisk.new(), Log = FakeLog.new()
 
@@ -50,32 +51,13 @@ test "a read-only queue opens, answers and keeps others out, and saves once it's
   expect Traffic.undo.calls.map(call => call.args.attempt.number) == [1]
 }
 
-type Refusal = full | failing_syncs | failing_changes | read_only(Place)
-
-fn refuse(refusal: Refusal) {
-  match refusal {
-    :full => Fs.fullness = :full
-    :failing_syncs => Fs.syncs_before_failure = 0
-    :failing_changes => Fs.failing_changes = List.filled(100, 0)
-    :read_only(place) => make_read_only([place])
-  }
-}
-
-fn mend_disk() {
-  Fs.fullness = :not_full
-  Fs.syncs_before_failure = none
-  Fs.failing_changes = []
-  make_writable()
-}
-
 // An opening tries to save the failure of an attempt that was running, and a clock that's set back.
 type Past = queued | done | retrying | running
 
-test "however the disk refuses writes, a queue opens as it was left, and keeps others out" (
-  past: Past,
-  is_clock_set_back: Bool,
-  refusals: List<Refusal>,
-) {
+test "however the disk refuses writes, a queue opens as it was left, and keeps others out" {
+  (past, is_clock_set_back) = (each(Past.all), each(false, true))
+  read_only_places = Place.all.filter(_ => each(false, true))
+  faults = Fault.all.filter(_ => each(false, true))
   var was_refused = true
   with Queue = open_queue(folder()) {
     _ = report()
@@ -83,7 +65,7 @@ test "however the disk refuses writes, a queue opens as it was left, and keeps o
       :queued => {}
       :done => run_due(succeed)
       :retrying => run_due(be_busy)
-      :running => run_due(() => refuse(:full))
+      :running => run_due(() => break_disk(:full))
     }
 
     was_refused = is_refused()
@@ -93,7 +75,8 @@ test "however the disk refuses writes, a queue opens as it was left, and keeps o
   if is_clock_set_back { Clock.set(Clock.now() - 1h) }
 
   // Modes are changed first, while the disk still takes changes.
-  for refusal in refusals.sorted_by(each => each is not :read_only(_)) { refuse(refusal) }
+  make_read_only(read_only_places)
+  for fault in faults { break_disk(fault) }
   with Queue = open_queue(folder()) {
     [status] = actions() else panic("there's one action")
     expect status.state.name == past.name or (past is :running and status.state is :retrying)
@@ -101,10 +84,11 @@ test "however the disk refuses writes, a queue opens as it was left, and keeps o
     expect open_queue(folder()) fails NotOpened.in_use
 
     mend_disk()
+    make_writable()
     expect open_queue(folder()) fails NotOpened.in_use
     _ = report("web-1.0") catch failure {
       expect "{failure}".contains("open the queue again")
-      expect refusals.any(refusal => refusal is :read_only(:lock | :records))
+      expect read_only_places.any(place => place is :lock | :records)
       expect check_promotion("web-1.0") fails PromotionRefused { .. }
     }
 

@@ -7,41 +7,30 @@ import tasks
 import verdicthooks {
   Hooks, NotSaved, PromotionRefused, Queue, Retry, Status, actions, check_promotion, open_queue,
 }
-import ./undo { Traffic, ask_for, be_busy, folder, is_refused, report, run_due, succeed, undo_of }
+import ./disk_helpers { Fault, break_disk, mend_disk }
+import ./helpers {
+  Traffic, ask_for, be_busy, folder, is_refused, report, run_due, succeed, undo_of,
+}
 
 with Fs, Disk, FileInfo, FileControl = FakeDisk.new(), Log = FakeLog.new()
-
-type Fault = full | failing_syncs
-
-fn refuse(fault: Fault) {
-  match fault {
-    :full => Fs.fullness = :full
-    :failing_syncs => Fs.syncs_before_failure = 0
-  }
-}
-
-fn mend_disk() {
-  Fs.fullness = :not_full
-  Fs.syncs_before_failure = none
-}
 
 test "nothing is answered, called or listed until it's saved" {
   fault = each(Fault.all)
   with Queue = open_queue(folder()) {
-    refuse(fault)
+    break_disk(fault)
     expect report() fails NotSaved { .. }
     expect actions().is_empty()
 
     mend_disk()
     expect report() == :accepted
 
-    refuse(fault)
+    break_disk(fault)
     run_due(succeed)
     expect Traffic.undo.calls.is_empty() and undo_of() == "is queued"
     expect report() == :duplicate and Log.lines.size == 1
 
     mend_disk()
-    run_due(() => refuse(fault))
+    run_due(() => break_disk(fault))
     expect undo_of() == "is running, attempts: 1 of 5" and is_refused() and Log.lines.size == 2
 
     run_due(succeed)
@@ -62,7 +51,7 @@ test "nothing is answered, called or listed until it's saved" {
 test "a report's failure and a runner's log both give the reason" {
   with Queue = open_queue(folder()) {
     _ = report()
-    refuse(:full)
+    break_disk(:full)
     var message = ""
     _ = report("web-1.0") catch failure { message = "{failure}" }
     expect message == `the verdict couldn't be saved: "queue": the disk is full`
@@ -80,7 +69,7 @@ fn answer_for(release: Str) -> Text {
 test "a verdict that couldn't be saved holds its release back until it's accepted" {
   unsaved = "api-2.4 can't be promoted: a verdict couldn't be saved, and has to be reported again"
   with Queue = open_queue(folder()) {
-    refuse(each(Fault.all))
+    break_disk(each(Fault.all))
     expect report(id: "run-1") fails NotSaved { .. }
     expect actions().is_empty()
     expect answer_for("api-2.4") == unsaved and answer_for("web-1.0") == "allowed"
@@ -112,7 +101,7 @@ test "on a disk that refuses writes, a repeat or a verdict with no rollback hold
       hooks.report("web-1.0", "10%", :failed)
       hooks.run_due()
 
-      refuse(each(Fault.all))
+      break_disk(each(Fault.all))
       expect hooks.report("web-1.0", "10%", :failed) == :duplicate
       expect hooks.report("api-2.4", "10%", :degraded) fails NotSaved { .. }
       expect hooks.report("api-2.4", "10%", :pass) fails NotSaved { .. }
@@ -124,7 +113,9 @@ test "on a disk that refuses writes, a repeat or a verdict with no rollback hold
 test "a report or a start that was refused isn't found by a restart" {
   with Queue = open_queue(folder()) {
     _ = report()
-    refuse(each(Fault.all))
+
+    // With `:failing_changes` the disk won't remove the change either, so a restart may find it.
+    break_disk(each(Fault.full, :failing_syncs))
     if each(true, false) {
       run_due(succeed)
     } else {
@@ -141,7 +132,7 @@ test "a failure that's saved late keeps its error, and its delay runs from the a
   with Queue = open_queue(folder()) {
     _ = report(retry: Retry { first_delay: 60s })
     run_due(() => {
-      refuse(:full)
+      break_disk(:full)
       be_busy()
     })
 
@@ -157,7 +148,7 @@ test "a wait that's saved late runs from the attempt's end too" {
   with Queue = open_queue(folder()) {
     _ = report()
     run_due(() => {
-      refuse(:full)
+      break_disk(:full)
       ask_for(45s)
     })
 
@@ -174,13 +165,13 @@ test "background runners carry on by themselves once the disk works, and don't s
   sim.set_max_delay(0ms)
   with Queue = open_queue(folder()) {
     _ = report()
-    if is_start_refused { refuse(fault) }
+    if is_start_refused { break_disk(fault) }
     runs.keeping(() => {
       var hooks = Hooks()
       hooks.on(:failed, :rollback, "undo", attempt => {
         Traffic.undo(attempt)
         _ = tasks.sleep(10s)
-        if not is_start_refused { refuse(fault) }
+        if not is_start_refused { break_disk(fault) }
       })
 
       tasks.cancel_when(
@@ -254,7 +245,7 @@ fn hooks_for(backlog: [Work]) -> Hooks {
   for number, work in backlog {
     hooks.on(:failed, :rollback, "undo {number}", Retry { max_attempts: 1 }, _ => {
       if tasks.sleep(100ms * work.tenths) is not :woke { return }
-      if work.then is some(fault) { refuse(fault) } else { mend_disk() }
+      if work.then is some(fault) { break_disk(fault) } else { mend_disk() }
       if not work.does_succeed { be_busy() }
     })
   }
@@ -340,7 +331,7 @@ test "an idle background runner wakes to save an outcome that run_due couldn't" 
         () => {
           run_due(() => {
             _ = tasks.sleep(5m)
-            refuse(:full)
+            break_disk(:full)
           })
 
           expect is_refused()

@@ -7,7 +7,9 @@ import verdicthooks {
   Hooks, Kind, NotOpened, NotSaved, PromotionRefused, Queue, Retry, Status, actions,
   check_promotion, open_queue,
 }
-import ./undo { Traffic, ask_for, be_busy, folder, is_refused, report, run_due, succeed, undo_of }
+import ./helpers {
+  Traffic, ask_for, be_busy, folder, is_refused, report, run_due, succeed, undo_of,
+}
 
 with verdicthooks, Fs, Disk, FileInfo, FileControl = FakeDisk.new()
 

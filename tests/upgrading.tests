@@ -3,7 +3,7 @@
 import codec
 import system { FakeDisk }
 import verdicthooks { Queue, open_queue }
-import ./undo { Traffic, ask_for, be_busy, folder, is_refused, report, run_due, undo_of }
+import ./helpers { Traffic, ask_for, be_busy, folder, is_refused, report, run_due, undo_of }
 
 with verdicthooks, Fs, Disk, FileInfo, FileControl = FakeDisk.new()
 

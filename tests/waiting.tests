@@ -5,7 +5,7 @@ import json
 import runs
 import tasks
 import verdicthooks { Hooks, PromotionRefused, Retry, RetryAfter, actions, check_promotion }
-import ./undo { Traffic, ask_for, be_busy, is_refused, report, run_due, succeed, undo_of }
+import ./helpers { Traffic, ask_for, be_busy, is_refused, report, run_due, succeed, undo_of }
 
 with verdicthooks
 

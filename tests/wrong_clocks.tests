@@ -3,7 +3,7 @@
 import runs
 import system { FakeDisk, FakeLog }
 import verdicthooks { Hooks, Queue, Retry, open_queue }
-import ./undo { Traffic, ask_for, be_busy, folder, report, run_due, succeed, undo_of }
+import ./helpers { Traffic, ask_for, be_busy, folder, report, run_due, succeed, undo_of }
 
 with verdicthooks, Fs, Disk, FileInfo, FileControl = FakeDisk.new(), Log = FakeLog.new()
 

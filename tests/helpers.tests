@@ -1,4 +1,4 @@
-// What the tests of waits and of a saved queue share: a folder, and a rollback named "undo".
+// What many tests share: a folder, a rollback named "undo", and ways to look at what it did.
 
 import error
 import grants

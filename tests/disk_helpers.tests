@@ -1,0 +1,21 @@
+// Ways to make the fake disk refuse writes, for the tests of a saved queue.
+
+import system { FakeDisk }
+
+with Fs, Disk, FileInfo, FileControl = FakeDisk.new()
+
+pub type Fault = full | failing_syncs | failing_changes
+
+pub fn break_disk(fault: Fault) {
+  match fault {
+    :full => Fs.fullness = :full
+    :failing_syncs => Fs.syncs_before_failure = 0
+    :failing_changes => Fs.failing_changes = List.filled(1_000, 0)
+  }
+}
+
+pub fn mend_disk() {
+  Fs.fullness = :not_full
+  Fs.syncs_before_failure = none
+  Fs.failing_changes = []
+}
