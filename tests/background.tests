@@ -10,31 +10,20 @@ import verdicthooks {
   Hooks, PromotionRefused, Queue, Receipt, Retry, actions, check_promotion, open_queue,
 }
 import ./helpers { ask_for, folder }
+import ./time_helpers { StartLog, Starts, log_start, seconds_of_starts, starts_of }
 
-locked port Calls = CallLog { add, of }
-
-data Call { release: Text, number: Int, time: MonotonicTime }
-type CallLog { calls: List<Call> = [] }
-
-fn CallLog.add(edit self, call: Call) { @calls.push(call) }
-fn CallLog.of(self, release: Str) -> List<Call> { @calls.filter(call => call.release == release) }
-
-with Queue = verdicthooks.new_queue(), Calls = CallLog {}
+with Queue = verdicthooks.new_queue(), Starts = StartLog {}
 
 // The rollback takes a second, and works at its third attempt.
 fn flaky_rollback(retry: Retry = Retry {}) -> Hooks {
   var hooks = Hooks()
   hooks.on(:failed, :rollback, "roll back", retry, attempt => {
-    Calls.add(Call { release: attempt.release, number: attempt.number, time: Clock.monotonic() })
+    log_start(attempt)
     _ = tasks.sleep(1s)
     if attempt.number < 3 { fail error.other("busy") }
   })
 
   hooks
-}
-
-fn seconds_of(release: Str, start: MonotonicTime) -> List<Int> {
-  Calls.of(release).map(call => (call.time - start).seconds())
 }
 
 test "a sleeping runner wakes for each retry and each new verdict" {
@@ -54,7 +43,8 @@ test "a sleeping runner wakes for each retry and each new verdict" {
     )
   })
 
-  expect seconds_of("api", start) == [5, 16, 37] and seconds_of("web", start) == [8, 19, 40]
+  expect seconds_of_starts("api", start) == [5, 16, 37]
+  expect seconds_of_starts("web", start) == [8, 19, 40]
 }
 
 test "a runner wakes when a wait is over, on a queue that was saved a day ago"
@@ -70,12 +60,7 @@ test "a runner wakes when a wait is over, on a queue that was saved a day ago"
     runs.keeping(() => {
       var hooks = Hooks()
       hooks.on(:failed, :rollback, "undo", Retry { first_delay: 10s }, attempt => {
-        Calls.add(Call {
-          release: attempt.release,
-          number: attempt.number,
-          time: Clock.monotonic(),
-        })
-
+        log_start(attempt)
         if attempt.number == 1 { ask_for(30s) }
       })
 
@@ -89,7 +74,7 @@ test "a runner wakes when a wait is over, on a queue that was saved a day ago"
       )
     })
 
-    expect seconds_of("api-2.4", start) == [5, 35] and actions()[0].state is :done
+    expect seconds_of_starts("api-2.4", start) == [5, 35] and actions()[0].state is :done
   }
 }
 
@@ -108,7 +93,7 @@ test "a runner that has been idle for a year still wakes, and a retry can be wee
     )
   })
 
-  expect Calls.of("api").map(call => (call.time - start) / 24h) == [365, 379, 407]
+  expect starts_of("api").map(call => (call.time - start) / 24h) == [365, 379, 407]
 }
 
 test "a sleeping runner wakes for a retry that run_due left behind" {
@@ -126,7 +111,7 @@ test "a sleeping runner wakes for a retry that run_due left behind" {
     )
   })
 
-  expect seconds_of("api", start) == [0, 11, 32]
+  expect seconds_of_starts("api", start) == [0, 11, 32]
 }
 
 test "an announcement that hangs doesn't hold up a rollback" {
@@ -161,7 +146,7 @@ test "a timeout keeps a hanging announcement from stalling a loop that calls run
   })
 
   // The first retry was due at 2 s, but the first call lasted until the announcement timed out.
-  expect seconds_of("api", start) == [0, 70, 81]
+  expect seconds_of_starts("api", start) == [0, 70, 81]
   expect check_promotion("api") succeeds
 }
 
@@ -198,7 +183,7 @@ test "cores that report and run at once make each attempt once" {
     expect receipts.count(receipt => receipt is :accepted) == 1
   })
 
-  expect Calls.of("api").map(call => call.number) == [1, 2, 3]
+  expect starts_of("api").map(call => call.number) == [1, 2, 3]
   expect check_promotion("api") succeeds
 }
 
@@ -211,7 +196,7 @@ test "no promotion gets through while tasks are still rolling back" {
         while tasks.sleep(500ms) is :woke {
           hooks.report("api", "10%", :failed)
           check_promotion("api") catch PromotionRefused(_) { continue }
-          expect Calls.of("api") is [_, _, third] and Clock.monotonic() - third.time >= 1s
+          expect starts_of("api") is [_, _, third] and Clock.monotonic() - third.time >= 1s
           break
         }
       },

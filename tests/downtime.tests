@@ -5,10 +5,10 @@ import verdicthooks { ManualClock, Queue, Retry, open_queue }
 import ./helpers {
   Traffic, ask_for, be_busy, folder, is_refused, report, run_due, succeed, undo_of,
 }
+import ./time_helpers { noon }
 
 with verdicthooks, Fs, Disk, FileInfo, FileControl = FakeDisk.new(), Log = FakeLog.new()
 
-const noon = Moment.from_seconds(1_800_014_400)
 const three_attempts = Retry { max_attempts: 3, first_delay: 60s }
 
 fn fail_at_noon() {

@@ -7,6 +7,7 @@ import runs
 import sim
 import tasks
 import verdicthooks { Hooks, PromotionRefused, Queue, Retry, RetryAfter, State, Verdict }
+import ./time_helpers { Start, StartLog, Starts, log_start }
 
 type Few = Int where 1 <= it <= 3
 type Seconds = Int where 0 <= it <= 4
@@ -26,14 +27,6 @@ data Arrival { wait_seconds: Seconds, release: Few, verdict: Verdict }
 
 type Rollbacks = List<Rollback> where 1 <= it.size <= 4
 type Arrivals = List<Arrival> where 1 <= it.size <= 6
-
-data Start { release: Text, name: Text, number: Int, time: MonotonicTime }
-type StartLog { starts: List<Start> = [] }
-
-fn StartLog.add(edit self, start: Start) { @starts.push(start) }
-fn StartLog.all(self) -> List<Start> { @starts }
-
-locked port Starts = StartLog { add, all }
 
 with Queue = verdicthooks.new_queue(), Starts = StartLog {}
 
@@ -67,14 +60,7 @@ fn hooks_for(rollbacks: [Rollback]) -> Hooks {
     }
 
     hooks.on(rollback.verdict, :rollback, "{index}", retry, attempt => {
-      time = Clock.monotonic()
-      Starts.add(Start {
-        release: attempt.release,
-        name: attempt.name,
-        number: attempt.number,
-        time,
-      })
-
+      log_start(attempt)
       _ = tasks.sleep(rollback.work())
       if rollback.wait(attempt.number) is some(wait) { fail RetryAfter { reason: "limited", wait } }
       if attempt.number < rollback.first_success { fail error.other("busy") }

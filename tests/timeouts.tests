@@ -4,26 +4,20 @@ import runs
 import sim
 import tasks
 import verdicthooks {
-  Channel, Hooks, Kind, PromotionRefused, Queue, Retry, State, Status, actions, check_promotion,
+  Attempt, Channel, Hooks, Kind, PromotionRefused, Queue, Retry, State, Status, actions,
+  check_promotion,
 }
-
-locked port Starts = StartLog { add, all }
-
-type StartLog { times: List<MonotonicTime> = [] }
-
-fn StartLog.add(edit self, time: MonotonicTime) { @times.push(time) }
-fn StartLog.all(self) -> List<MonotonicTime> { @times }
+import ./time_helpers { StartLog, Starts, log_start, seconds_of_starts }
 
 with Queue = verdicthooks.new_queue(), Starts = StartLog {}
 
-fn hang_if(condition: Bool) {
-  Starts.add(Clock.monotonic())
-  if condition { _ = tasks.sleep(forever) }
+fn hang(attempt: Attempt) {
+  log_start(attempt)
+  _ = tasks.sleep(forever)
 }
 
-// These are whole seconds, since an idle pool of workers pauses for 1 ms once it's woken.
-fn seconds_of_starts(start: MonotonicTime) -> List<Int> {
-  Starts.all().map(time => (time - start).seconds())
+fn hang_at_first(attempt: Attempt) {
+  if attempt.number == 1 { hang(attempt) } else { log_start(attempt) }
 }
 
 // Reports a failure, and has `watch` look on while the background runner works.
@@ -37,7 +31,7 @@ test "by default a rollback that hangs times out after 10 minutes, and is retrie
   start = Clock.monotonic()
   runs.keeping(() => {
     var hooks = Hooks()
-    hooks.on(:failed, :rollback, "undo", attempt => hang_if(attempt.number == 1))
+    hooks.on(:failed, :rollback, "undo", attempt => hang_at_first(attempt))
     report_and_watch(hooks, () => {
       _ = tasks.sleep(9m + 59s)
       expect actions() is [Status { state: :running, attempts: 1, .. }]
@@ -47,7 +41,7 @@ test "by default a rollback that hangs times out after 10 minutes, and is retrie
     })
   })
 
-  expect seconds_of_starts(start) == [0, 601]
+  expect seconds_of_starts("api-2.4", start) == [0, 601]
   expect check_promotion("api-2.4") succeeds
 }
 
@@ -55,7 +49,7 @@ test "a rollback with no time limit is still at its first attempt a week later" 
   runs.keeping(() => {
     var hooks = Hooks()
     retry = Retry { attempt_timeout: forever }
-    hooks.on(:failed, :rollback, "undo", retry, attempt => hang_if(attempt.number == 1))
+    hooks.on(:failed, :rollback, "undo", retry, attempt => hang_at_first(attempt))
     report_and_watch(hooks, () => {
       _ = tasks.sleep(7 * 24h)
       expect actions() is [Status { state: :running, attempts: 1, last_error: none, .. }]
@@ -74,7 +68,7 @@ test "an attempt's time limit applies to every kind of action" {
       kind,
       "hold",
       Retry { max_attempts: 2, attempt_timeout: 30s },
-      _ => hang_if(true),
+      attempt => hang(attempt),
     )
     report_and_watch(hooks, () => {
       // This looks in the middle of each second, from 0.5 s to 61.5 s.
@@ -97,7 +91,7 @@ test "an attempt's time limit applies to every kind of action" {
     })
   })
 
-  expect seconds_of_starts(start) == [0, 31]
+  expect seconds_of_starts("api-2.4", start) == [0, 31]
   expect actions() is [Status { attempts: 2, last_error: some("the attempt timed out"), .. }]
 }
 
@@ -121,8 +115,8 @@ test "no action hangs for good unless it was registered with no time limit" (
   runs.keeping(() => {
     var hooks = Hooks()
     for kind in Kind.all {
-      hooks.on(:failed, kind, "default {kind.name}", _ => hang_if(true))
-      hooks.on(:failed, kind, "adjusted {kind.name}", retry, _ => hang_if(true))
+      hooks.on(:failed, kind, "default {kind.name}", attempt => hang(attempt))
+      hooks.on(:failed, kind, "adjusted {kind.name}", retry, attempt => hang(attempt))
     }
 
     hooks.announce(:failed, "#default")

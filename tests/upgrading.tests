@@ -4,10 +4,9 @@ import codec
 import system { FakeDisk }
 import verdicthooks { Queue, open_queue }
 import ./helpers { Traffic, ask_for, be_busy, folder, is_refused, report, run_due, undo_of }
+import ./time_helpers { noon }
 
 with verdicthooks, Fs, Disk, FileInfo, FileControl = FakeDisk.new()
-
-const noon = Moment.from_seconds(1_800_014_400)
 
 // This is from before a failure could have a wait. "undo" has a first delay of 10 s, and its first
 // attempt failed with "busy" at noon.

@@ -4,11 +4,10 @@ import runs
 import system { FakeDisk, FakeLog }
 import verdicthooks { Hooks, Queue, Retry, open_queue }
 import ./helpers { Traffic, ask_for, be_busy, folder, report, run_due, succeed, undo_of }
+import ./time_helpers { end_of_9999, noon }
 
 with verdicthooks, Fs, Disk, FileInfo, FileControl = FakeDisk.new(), Log = FakeLog.new()
 
-const noon = Moment.from_seconds(1_800_014_400)
-const end_of_9999 = Moment.from_seconds(253_402_214_400)
 const retry = Retry { first_delay: 10s }
 
 fn report_pass(release: Str) {
