@@ -129,9 +129,8 @@ test "a refusal says why each of its rollbacks holds the release back" {
   _ = ledger.record(report("api", "50%", :degraded), [plan(:rollback)], start)
   _ = ledger.attempt(start, :failure("busy"))
 
-  var message = ""
-  ledger.check_promotion("api", start) catch refusal { message = "{refusal}" }
-  expect message
-    == `api can't be promoted: api at 10% (failed): rollback "rollback" is retrying in 1s, `
-      + `attempts: 1 of 2, last error: busy; api at 50% (degraded): rollback "rollback" is queued`
+  expect ledger.check_promotion("api", start) fails refusal
+    and "{refusal}"
+      == `api can't be promoted: api at 10% (failed): rollback "rollback" is retrying in 1s, `
+        + `attempts: 1 of 2, last error: busy; api at 50% (degraded): rollback "rollback" is queued`
 }

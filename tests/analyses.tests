@@ -2,17 +2,14 @@
 
 import error
 import runs
-import verdicthooks { Attempt, Hooks, PromotionRefused, Retry, Status, actions, check_promotion }
+import verdicthooks { Hooks, PromotionRefused, Retry, Status, actions, check_promotion }
+import ./helpers { Traffic, attempts_made }
 
 with verdicthooks
 
-port Traffic {
-  shift_back(attempt: Attempt)
-}
-
 fn hooks_with_rollback() -> Hooks {
   var hooks = Hooks()
-  hooks.on(:failed, :rollback, "shift traffic back", attempt => Traffic.shift_back(attempt))
+  hooks.on(:failed, :rollback, "shift traffic back", attempt => Traffic.undo(attempt))
   hooks
 }
 
@@ -34,7 +31,7 @@ test "a stage that fails again is rolled back again, and refused until then" {
     hooks.run_due()
   })
 
-  attempts = Traffic.shift_back.calls.map(call => call.args.attempt)
+  attempts = attempts_made()
   expect attempts.map(attempt => (attempt.analysis_id, attempt.number))
     == [(some("run-1"), 1), (some("run-2"), 1)]
   expect attempts[0].key() != attempts[1].key()
@@ -53,8 +50,7 @@ test "an empty id is the same as none, and other ids have to match exactly" {
   })
 
   expect actions().map(action => action.analysis_id) == [none, some("run-1"), some("RUN-1")]
-  expect Traffic.shift_back.calls[0].args.attempt.key()
-    == "api-2.4/10%25/failed/shift%20traffic%20back"
+  expect attempts_made()[0].key() == "api-2.4/10%25/failed/shift%20traffic%20back"
 }
 
 test "a later analysis's rollback doesn't clear one that was abandoned" {

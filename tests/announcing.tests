@@ -180,9 +180,8 @@ test "a verdict can't be announced twice in one channel, and the first registrat
     hooks.announce(:pass, "#releases", Retry { max_attempts: 2 })
     hooks.announce(:failed, "#releases")
 
-    var message = ""
-    hooks.announce(:pass, "#releases") catch taken { message = "{taken}" }
-    expect message == `the verdict pass already has an action named "#releases"`
+    expect hooks.announce(:pass, "#releases") fails taken
+      and "{taken}" == `the verdict pass already has an action named "#releases"`
     _ = hooks.report("api", "10%", :pass)
   })
 

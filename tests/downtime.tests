@@ -3,7 +3,8 @@
 import system { FakeDisk, FakeLog }
 import verdicthooks { ManualClock, Queue, Retry, open_queue }
 import ./helpers {
-  Traffic, ask_for, be_busy, folder, is_refused, report, run_due, succeed, undo_of,
+  Traffic, ask_for, attempts_made, be_busy, folder, is_refused, numbers_called, releases_called,
+  report, run_due, succeed, undo_of,
 }
 import ./time_helpers { noon }
 
@@ -16,8 +17,6 @@ fn fail_at_noon() {
   _ = report(retry: three_attempts)
   run_due(be_busy)
 }
-
-fn releases_called() -> List<Text> { Traffic.undo.calls.map(call => call.args.attempt.release) }
 
 test "a delay runs on while the program is down, and the action keeps its retry settings" {
   with Queue = open_queue(folder()) { fail_at_noon() }
@@ -180,9 +179,8 @@ test "an interrupted attempt has failed, and is counted once" {
     }
   }
 
-  attempts = Traffic.undo.calls.map(call => call.args.attempt)
-  expect attempts.map(attempt => attempt.number) == [1, 2]
-  expect attempts[0].key() == attempts[1].key()
+  expect numbers_called() == [1, 2]
+  expect attempts_made()[0].key() == attempts_made()[1].key()
 }
 
 test "an interrupted attempt gets the delay that follows its last one" {

@@ -8,7 +8,9 @@ import verdicthooks {
   Hooks, NotOpened, NotSaved, PromotionRefused, Queue, actions, check_promotion, open_queue,
 }
 import ./disk_helpers { Fault, break_disk, mend_disk }
-import ./helpers { Traffic, be_busy, folder, is_refused, report, run_due, succeed, undo_of }
+import ./helpers {
+  Traffic, be_busy, folder, is_refused, numbers_called, report, run_due, succeed, undo_of,
+}
 
 with verdicthooks, Fs, Disk, FileInfo, FileControl = FakeDisk.new(), Log = FakeLog.new()
 
@@ -48,7 +50,7 @@ test "a read-only queue opens, answers and keeps others out, and saves once it's
   }
 
   with Queue = open_queue(folder()) { run_due(succeed) }
-  expect Traffic.undo.calls.map(call => call.args.attempt.number) == [1]
+  expect numbers_called() == [1]
 }
 
 // An opening tries to save the failure of an attempt that was running, and a clock that's set back.

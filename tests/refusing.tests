@@ -9,7 +9,8 @@ import verdicthooks {
 }
 import ./disk_helpers { Fault, break_disk, mend_disk }
 import ./helpers {
-  Traffic, ask_for, be_busy, folder, is_refused, report, run_due, succeed, undo_of,
+  Traffic, answer_for, ask_for, be_busy, folder, is_refused, numbers_called, report, run_due,
+  succeed, undo_of,
 }
 
 with Fs, Disk, FileInfo, FileControl = FakeDisk.new(), Log = FakeLog.new()
@@ -39,7 +40,7 @@ test "nothing is answered, called or listed until it's saved" {
     mend_disk()
     run_due(succeed)
     expect undo_of() == "is done, attempts: 1 of 5" and not is_refused()
-    expect Traffic.undo.calls.map(call => call.args.attempt.number) == [1]
+    expect numbers_called() == [1]
   }
 
   Disk.restart(each(0..3))
@@ -52,18 +53,12 @@ test "a report's failure and a runner's log both give the reason" {
   with Queue = open_queue(folder()) {
     _ = report()
     break_disk(:full)
-    var message = ""
-    _ = report("web-1.0") catch failure { message = "{failure}" }
-    expect message == `the verdict couldn't be saved: "queue": the disk is full`
+    expect report("web-1.0") fails failure
+      and "{failure}" == `the verdict couldn't be saved: "queue": the disk is full`
 
     run_due(succeed)
     expect Log.lines.size == 1 and Log.lines[0].contains("the disk is full")
   }
-}
-
-fn answer_for(release: Str) -> Text {
-  check_promotion(release) catch refusal { return "{refusal}" }
-  "allowed"
 }
 
 test "a verdict that couldn't be saved holds its release back until it's accepted" {

@@ -8,7 +8,8 @@ import verdicthooks {
   check_promotion, open_queue,
 }
 import ./helpers {
-  Traffic, ask_for, be_busy, folder, is_refused, report, run_due, succeed, undo_of,
+  Broken, ask_for, be_busy, folder, hooks_with_undo, is_refused, numbers_called, report, run_due,
+  succeed, undo_of,
 }
 
 with verdicthooks, Fs, Disk, FileInfo, FileControl = FakeDisk.new()
@@ -21,8 +22,6 @@ fn hooks_of_each_kind() -> Hooks {
 
   hooks
 }
-
-fn numbers_called() -> List<Int> { Traffic.undo.calls.map(call => call.args.attempt.number) }
 
 test "a pending rollback outlasts a restart, and a finished one isn't run again" {
   with Queue = open_queue(folder()) { expect report() == :accepted }
@@ -65,12 +64,6 @@ test "any wait comes back, with its reason" (retry: Retry, wait: Duration, why: 
   }
 
   with Queue = open_queue(folder()) { expect actions() == before and before[0].last_error == why }
-}
-
-data Broken { why: Text }
-
-Broken is Shown {
-  fn text(self) -> Text { @why }
 }
 
 test "a power cut during a report leaves all of its actions or none" {
@@ -116,21 +109,16 @@ test "a verdict that queued nothing is still a duplicate after a restart" {
   }
 }
 
-fn why_not_opened() -> Text {
-  _ = open_queue(folder()) catch failure { return "{failure}" }
-  "it opened"
-}
-
 test "a folder that's in use or damaged doesn't open, and loses nothing" {
   with Queue = open_queue(folder()) {
     runs.keeping(() => {
-      var hooks = Hooks()
-      hooks.on(:failed, :rollback, "undo", _ => {})
+      hooks = hooks_with_undo()
       for number in 1..=100 { hooks.report("release-{number}", "10%", :failed, "run-1") }
     })
 
     expect open_queue(folder()) fails NotOpened.in_use
-    expect why_not_opened() == "the queue is in use: its folder is already open"
+    expect open_queue(folder()) fails failure
+      and "{failure}" == "the queue is in use: its folder is already open"
 
     Disk.kill_process()
     with Queue = open_queue(folder()) { expect actions().size == 100 }
@@ -139,7 +127,8 @@ test "a folder that's in use or damaged doesn't open, and loses nothing" {
   at = Fs.files["state/queue/queue"].find_bytes("release-1") else panic("its name is saved")
   Fs.files["state/queue/queue"][at] ^= 1
   expect open_queue(folder()) fails NotOpened.damaged(_)
-  expect why_not_opened() == `the queue is damaged at byte 21 of its file "queue"`
+  expect open_queue(folder()) fails failure
+    and "{failure}" == `the queue is damaged at byte 21 of its file "queue"`
 
   Fs.files["state/queue/queue"][at] ^= 1
   with Queue = open_queue(folder()) {

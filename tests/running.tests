@@ -5,17 +5,14 @@ import tasks
 import verdicthooks {
   Hooks, PromotionRefused, Retry, State, Status, Verdict, actions, check_promotion,
 }
+import ./helpers { Broken, Traffic, answer_for, numbers_called }
 
 with verdicthooks
-
-port Traffic {
-  roll_back(release: Str, attempt: Int)
-}
 
 fn hooks_with_rollback(retry: Retry, first_success: Int) -> Hooks {
   var hooks = Hooks()
   hooks.on(:failed, :rollback, "roll back", retry, attempt => {
-    Traffic.roll_back(attempt.release, attempt.number)
+    Traffic.undo(attempt)
     if attempt.number < first_success { fail error.other("refused try {attempt.number}") }
   })
 
@@ -31,7 +28,7 @@ test "a rollback is retried after growing delays, and its success lifts the refu
       expect actions()[0].next_attempt_in == delay
       Clock.advance(delay - 1us)
       hooks.run_due()
-      expect Traffic.roll_back.calls.size == failures + 1
+      expect Traffic.undo.calls.size == failures + 1
       expect check_promotion("api") fails PromotionRefused { .. }
 
       Clock.advance(1us)
@@ -42,7 +39,7 @@ test "a rollback is retried after growing delays, and its success lifts the refu
     Clock.advance(24h)
     hooks.report("api", "10%", :failed)
     hooks.run_due()
-    expect Traffic.roll_back.calls.map(call => call.args.attempt) == [1, 2, 3, 4, 5]
+    expect numbers_called() == [1, 2, 3, 4, 5]
   })
 }
 
@@ -56,12 +53,10 @@ test "an abandoned rollback stays listed, and the refusal gives its last error" 
     }
   })
 
-  expect Traffic.roll_back.calls.size == 2
+  expect Traffic.undo.calls.size == 2
   expect actions() is [Status { state: :abandoned, last_error: some("refused try 2"), .. }]
 
-  var message = ""
-  check_promotion("api") catch refusal { message = "{refusal}" }
-  expect message
+  expect answer_for("api")
     == `api can't be promoted: api at 10% (failed): rollback "roll back" is abandoned, `
       + "attempts: 2 of 2, last error: refused try 2"
 }
@@ -164,7 +159,7 @@ test "an announcement can't stand in for a rollback that has the same name" {
     hooks.run_due()
   })
 
-  expect Traffic.roll_back.calls.size == 1
+  expect Traffic.undo.calls.size == 1
   expect check_promotion("api") succeeds
 }
 
@@ -213,14 +208,8 @@ test "each of many attempts calls the action once, and only the last one lifts t
     }
   })
 
-  expect Traffic.roll_back.calls.map(call => call.args.attempt) == List.filled_by(200, n => n + 1)
+  expect numbers_called() == List.filled_by(200, n => n + 1)
   expect check_promotion("api") succeeds
-}
-
-data Broken { why: Text }
-
-Broken is Shown {
-  fn text(self) -> Text { @why }
 }
 
 test "a failure counts whatever its text is, and all of that is kept" {

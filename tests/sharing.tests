@@ -5,21 +5,10 @@ import error
 import runs
 import sim
 import tasks
-import verdicthooks {
-  Attempt, Hooks, Kind, PromotionRefused, Queue, Status, actions, check_promotion,
-}
-
-port Traffic {
-  undo(attempt: Attempt)
-}
+import verdicthooks { Hooks, Kind, PromotionRefused, Queue, Status, actions, check_promotion }
+import ./helpers { hooks_with_undo, numbers_called }
 
 with Queue = verdicthooks.new_queue()
-
-fn hooks_with_undo() -> Hooks {
-  var hooks = Hooks()
-  hooks.on(:failed, :rollback, "undo", attempt => Traffic.undo(attempt))
-  hooks
-}
 
 fn hooks_with_announcement(name: Str) -> Hooks {
   var hooks = Hooks()
@@ -54,7 +43,7 @@ test "a runner leaves a rollback that it has no hook for to a runner that has" {
     hooks.run_due()
   })
 
-  expect Traffic.undo.calls.map(call => call.args.attempt.number) == [1]
+  expect numbers_called() == [1]
   expect check_promotion("api-2.4") succeeds
 }
 

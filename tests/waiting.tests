@@ -5,7 +5,9 @@ import json
 import runs
 import tasks
 import verdicthooks { Hooks, PromotionRefused, Retry, RetryAfter, actions, check_promotion }
-import ./helpers { Traffic, ask_for, be_busy, is_refused, report, run_due, succeed, undo_of }
+import ./helpers {
+  Traffic, ask_for, be_busy, is_refused, numbers_called, report, run_due, succeed, undo_of,
+}
 
 with verdicthooks
 
@@ -26,7 +28,7 @@ test "a retry is due once the wait is over, and no sooner" {
 
   Clock.advance(1us)
   run_due(succeed)
-  expect Traffic.undo.calls.map(call => call.args.attempt.number) == [1, 2] and not is_refused()
+  expect numbers_called() == [1, 2] and not is_refused()
 }
 
 // Has each failure ask for its wait, if it has one, and returns the second of each attempt.

@@ -3,7 +3,9 @@
 import runs
 import system { FakeDisk, FakeLog }
 import verdicthooks { Hooks, Queue, Retry, open_queue }
-import ./helpers { Traffic, ask_for, be_busy, folder, report, run_due, succeed, undo_of }
+import ./helpers {
+  Traffic, ask_for, be_busy, folder, releases_called, report, run_due, succeed, undo_of,
+}
 import ./time_helpers { end_of_9999, noon }
 
 with verdicthooks, Fs, Disk, FileInfo, FileControl = FakeDisk.new(), Log = FakeLog.new()
@@ -130,8 +132,7 @@ test "after any history of clocks, each retry is due just when it should be, and
       earlier = Traffic.undo.calls.size
       expected = pending.filter(each => each.due <= now).sorted_by(each => each.due)
       run_due(() => ask_for(wait.time))
-      expect Traffic.undo.calls[earlier..].map(call => call.args.attempt.release)
-        == expected.map(each => each.release)
+      expect releases_called()[earlier..] == expected.map(each => each.release)
 
       for edit each in pending {
         if each.due > now { continue }
