@@ -1,3 +1,5 @@
+// Announcements, the channel that they're posted in, and the key that goes with each attempt.
+
 import runs
 import tasks
 import verdicthooks { AnalysisId, Attempt, Channel, Hooks, Post, Retry, Verdict, actions }

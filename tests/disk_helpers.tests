@@ -1,4 +1,4 @@
-// Ways to make the fake disk refuse writes, for the tests of a saved queue.
+// Ways to make the fake disk refuse writes or kill its program, for the tests of a saved queue.
 
 import system { FakeDisk }
 
@@ -19,3 +19,6 @@ pub fn mend_disk() {
   Fs.syncs_before_failure = none
   Fs.failing_changes = []
 }
+
+// Nothing that this program does afterward reaches the disk.
+pub fn die() { Disk.kill_process() }

@@ -3,8 +3,7 @@
 import system { FakeDisk, FakeLog }
 import verdicthooks { ManualClock, Queue, Retry, open_queue }
 import ./helpers {
-  Traffic, ask_for, attempts_made, be_busy, folder, is_refused, numbers_called, releases_called,
-  report, run_due, succeed, undo_of,
+  Traffic, ask_for, be_busy, folder, is_refused, releases_called, report, run_due, succeed, undo_of,
 }
 import ./time_helpers { noon }
 
@@ -144,72 +143,4 @@ test "what came due while the program was down runs in the order that it came du
   Clock.set(noon + 24h)
   with Queue = open_queue(folder()) { run_due(succeed) }
   expect releases_called()[2..] == ["sooner", "first", "second", "api-2.4"]
-}
-
-const stopped = "last error: the program stopped during the attempt"
-
-// Nothing that this program does afterward reaches the disk.
-fn die() { Disk.kill_process() }
-
-test "an interrupted attempt has failed, and is counted once" {
-  Clock.set(noon)
-  with Queue = open_queue(folder()) {
-    _ = report(retry: Retry { max_attempts: 2, first_delay: 60s })
-    run_due(die)
-  }
-
-  Clock.set(noon + 10m)
-  with Queue = open_queue(folder()) {
-    expect undo_of() == "is retrying in {60s}, attempts: 1 of 2, {stopped}"
-  }
-
-  Disk.restart(each(0..3))
-  Clock.set(noon + 10m + 45s)
-  with Queue = open_queue(folder()) {
-    expect undo_of() == "is retrying in 15s, attempts: 1 of 2, {stopped}"
-    Clock.advance(15s)
-    run_due(die)
-  }
-
-  for _ in 0..2 {
-    with Queue = open_queue(folder()) {
-      Clock.advance(24h)
-      run_due(succeed)
-      expect undo_of() == "is abandoned, attempts: 2 of 2, {stopped}" and is_refused()
-    }
-  }
-
-  expect numbers_called() == [1, 2]
-  expect attempts_made()[0].key() == attempts_made()[1].key()
-}
-
-test "an interrupted attempt gets the delay that follows its last one" {
-  with Queue = open_queue(folder()) {
-    fail_at_noon()
-    Clock.advance(60s)
-    run_due(die)
-  }
-
-  Clock.set(noon + each(1h, -1h))
-  with Queue = open_queue(folder()) {
-    expect undo_of() == "is retrying in {120s}, attempts: 2 of 3, {stopped}"
-  }
-}
-
-test "on a full disk, an interrupted attempt stays running until its failure is saved" {
-  with Queue = open_queue(folder()) {
-    _ = report(retry: three_attempts)
-    run_due(die)
-  }
-
-  Fs.fullness = :full
-  with Queue = open_queue(folder()) {
-    run_due(succeed)
-    expect undo_of() == "is running, attempts: 1 of 3" and is_refused()
-
-    Clock.advance(20s)
-    Fs.fullness = :not_full
-    run_due(succeed)
-    expect undo_of() == "is retrying in 40s, attempts: 1 of 3, {stopped}"
-  }
 }

@@ -1,3 +1,5 @@
+// Registering actions, and what a report of a verdict queues.
+
 import runs
 import verdicthooks { Hooks, NameTaken, PromotionRefused, Queue, Retry }
 

@@ -1,10 +1,10 @@
+// How a runner makes attempts, and what counts as a failed one.
+
 import error
 import runs
 import sim
 import tasks
-import verdicthooks {
-  Hooks, PromotionRefused, Retry, State, Status, Verdict, actions, check_promotion,
-}
+import verdicthooks { Hooks, PromotionRefused, Retry, Status, Verdict, actions, check_promotion }
 import ./helpers { Broken, Traffic, answer_for, numbers_called }
 
 with verdicthooks
@@ -135,34 +135,6 @@ test "a runner that's canceled partway starts no more attempts" {
   expect actions().map(action => (action.state, action.attempts)) == [(:retrying, 1), (:queued, 0)]
 }
 
-test "hooks that lack a queued action leave it as it is" {
-  runs.keeping(() => {
-    hooks_with_rollback(Retry {}, first_success: 1).report("api", "10%", :failed)
-    Hooks().run_due()
-  })
-
-  expect actions() is [Status { state: :queued, attempts: 0, last_error: none, .. }]
-  expect check_promotion("api") fails PromotionRefused { .. }
-}
-
-test "an announcement can't stand in for a rollback that has the same name" {
-  runs.keeping(() => {
-    hooks = hooks_with_rollback(Retry {}, first_success: 1)
-    hooks.report("api", "10%", :failed)
-
-    var others = Hooks()
-    others.on(:failed, :announcement, "roll back", _ => {})
-    others.run_due()
-    expect actions() is [Status { state: :queued, attempts: 0, last_error: none, .. }]
-    expect check_promotion("api") fails PromotionRefused { .. }
-
-    hooks.run_due()
-  })
-
-  expect Traffic.undo.calls.size == 1
-  expect check_promotion("api") succeeds
-}
-
 test "verdicts whose actions share a name each run their own" {
   runs.keeping(() => {
     var hooks = Hooks()
@@ -222,21 +194,4 @@ test "a failure counts whatever its text is, and all of that is kept" {
   })
 
   expect actions()[0].state is :abandoned and actions()[0].last_error == why
-}
-
-test "an attempt may take as long as its timeout allows" {
-  (retry, state) = each(
-    (Retry {}, State.retrying),
-    (Retry { attempt_timeout: forever }, State.done),
-    (Retry { attempt_timeout: 31 * 24h }, State.done),
-    (Retry { attempt_timeout: 29 * 24h }, State.retrying),
-  )
-  runs.keeping(() => {
-    var hooks = Hooks()
-    hooks.on(:failed, :rollback, "slow", retry, _ => { _ = tasks.sleep(30 * 24h) })
-    hooks.report("api", "10%", :failed)
-    hooks.run_due()
-  })
-
-  expect actions()[0].state == state
 }

@@ -16,6 +16,32 @@ fn hooks_with_announcement(name: Str) -> Hooks {
   hooks
 }
 
+test "hooks that lack a queued action leave it as it is" {
+  runs.keeping(() => {
+    hooks_with_undo().report("api", "10%", :failed)
+    Hooks().run_due()
+  })
+
+  expect actions() is [Status { state: :queued, attempts: 0, last_error: none, .. }]
+  expect check_promotion("api") fails PromotionRefused { .. }
+}
+
+test "an announcement can't stand in for a rollback that has the same name" {
+  runs.keeping(() => {
+    hooks = hooks_with_undo()
+    hooks.report("api", "10%", :failed)
+
+    hooks_with_announcement("undo").run_due()
+    expect actions() is [Status { state: :queued, attempts: 0, last_error: none, .. }]
+    expect check_promotion("api") fails PromotionRefused { .. }
+
+    hooks.run_due()
+  })
+
+  expect numbers_called() == [1]
+  expect check_promotion("api") succeeds
+}
+
 test "a runner leaves a rollback that it has no hook for to a runner that has" {
   name = each("say", "undo")
   sim.set_max_delay(0ms)

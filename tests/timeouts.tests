@@ -95,6 +95,23 @@ test "an attempt's time limit applies to every kind of action" {
   expect actions() is [Status { attempts: 2, last_error: some("the attempt timed out"), .. }]
 }
 
+test "an attempt may take as long as its timeout allows" {
+  (retry, state) = each(
+    (Retry {}, State.retrying),
+    (Retry { attempt_timeout: forever }, State.done),
+    (Retry { attempt_timeout: 31 * 24h }, State.done),
+    (Retry { attempt_timeout: 29 * 24h }, State.retrying),
+  )
+  runs.keeping(() => {
+    var hooks = Hooks()
+    hooks.on(:failed, :rollback, "slow", retry, _ => { _ = tasks.sleep(30 * 24h) })
+    hooks.report("api", "10%", :failed)
+    hooks.run_due()
+  })
+
+  expect actions()[0].state == state
+}
+
 type SilentChannel {}
 
 SilentChannel is Channel {
