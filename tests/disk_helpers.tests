@@ -6,6 +6,9 @@ with Fs, Disk, FileInfo, FileControl = FakeDisk.new()
 
 pub type Fault = full | failing_syncs | failing_changes
 
+// With `:failing_changes` the disk won't remove a refused change either, so a restart may find it.
+pub const faults_that_leave_nothing: List<Fault> = [:full, :failing_syncs]
+
 pub fn break_disk(fault: Fault) {
   match fault {
     :full => Fs.fullness = :full

@@ -7,7 +7,7 @@ import tasks
 import verdicthooks {
   Hooks, NotSaved, PromotionRefused, Queue, Retry, Status, actions, check_promotion, open_queue,
 }
-import ./disk_helpers { Fault, break_disk, mend_disk }
+import ./disk_helpers { Fault, break_disk, faults_that_leave_nothing, mend_disk }
 import ./helpers {
   Traffic, answer_for, ask_for, be_busy, folder, is_refused, numbers_called, report, run_due,
   succeed, undo_of,
@@ -87,6 +87,28 @@ test "a verdict that couldn't be saved holds its release back until it's accepte
   }
 }
 
+test "the refusal for an unsaved verdict lists no rollbacks, and an opening forgets it" {
+  with Queue = open_queue(folder()) {
+    expect report(id: "run-1") == :accepted
+    break_disk(each(faults_that_leave_nothing))
+    expect report(id: "run-2") fails NotSaved { .. }
+    expect check_promotion("api-2.4") fails PromotionRefused { rollbacks: [], .. }
+    expect answer_for("api-2.4").contains("a verdict couldn't be saved")
+    expect undo_of() == "is queued"
+    mend_disk()
+  }
+
+  with Queue = open_queue(folder()) {
+    expect check_promotion("api-2.4") fails PromotionRefused {
+      rollbacks: [Status { name: "undo", analysis_id: some("run-1"), .. }],
+      ..,
+    }
+
+    run_due(succeed)
+    expect answer_for("api-2.4") == "allowed"
+  }
+}
+
 test "on a disk that refuses writes, a repeat or a verdict with no rollback holds nothing back" {
   with Queue = open_queue(folder()) {
     runs.keeping(() => {
@@ -108,9 +130,7 @@ test "on a disk that refuses writes, a repeat or a verdict with no rollback hold
 test "a report or a start that was refused isn't found by a restart" {
   with Queue = open_queue(folder()) {
     _ = report()
-
-    // With `:failing_changes` the disk won't remove the change either, so a restart may find it.
-    break_disk(each(Fault.full, :failing_syncs))
+    break_disk(each(faults_that_leave_nothing))
     if each(true, false) {
       run_due(succeed)
     } else {
@@ -220,6 +240,21 @@ test "a success whose sync fails once is saved before its runner returns" {
 
   with Queue = open_queue(folder()) {
     expect undo_of() == "is done, attempts: 1 of 1" and not is_refused()
+  }
+}
+
+test "a success that's still unsaved as the queue is closed counts as an interrupted attempt" {
+  with Queue = open_queue(folder()) {
+    _ = report(retry: Retry { max_attempts: 1 })
+    run_due(() => break_disk(each(faults_that_leave_nothing)))
+    expect numbers_called() == [1] and undo_of() == "is running, attempts: 1 of 1"
+  }
+
+  mend_disk()
+  with Queue = open_queue(folder()) {
+    expect undo_of()
+      == "is abandoned, attempts: 1 of 1, last error: the program stopped during the attempt"
+    expect is_refused()
   }
 }
 

@@ -3,7 +3,7 @@
 import file_details
 import io
 import runs
-import system { FakeDisk, FakeLog }
+import system { At, FakeDisk, FakeLog, FileAccess, OpenMode }
 import verdicthooks {
   Hooks, NotOpened, NotSaved, PromotionRefused, Queue, actions, check_promotion, open_queue,
 }
@@ -51,6 +51,35 @@ test "a read-only queue opens, answers and keeps others out, and saves once it's
 
   with Queue = open_queue(folder()) { run_due(succeed) }
   expect numbers_called() == [1]
+}
+
+// The fake disk can only deny access, so this gives the error of one that's mounted read-only.
+type ReadOnlyDisk {}
+
+ReadOnlyDisk is Disk {
+  fn open(self, at: At, mode: OpenMode, access: FileAccess) -> Disk.open {
+    if mode is :read { Disk.open(at, mode, access) } else { :failed(:read_only) }
+  }
+
+  forward open_like, open_to_change, open_above, save_target, draft, draft_in_turn, draft_like
+  forward create_to_replace, publish, copy_range, read_at, read_at_yielding, write_at, sync
+  forward sync_yielding, resize, reserve, truncate_and_reopen, size, stat_file, lock, is_locked
+  forward sync_parent, unlink, keep_open, free_space, close, real_path
+}
+
+test "on a disk that's mounted read-only, a queue opens, and a report says how to save" {
+  with Queue = open_queue(folder()) { expect report() == :accepted }
+
+  with Disk = ReadOnlyDisk {} {
+    with Queue = open_queue(folder()) {
+      expect undo_of() == "is queued" and is_refused()
+      expect report("web-1.0") fails failure
+        and "{failure}"
+          == "the verdict couldn't be saved: "
+            + `"queue (it was opened read-only, so open the queue again to save)": `
+            + "the disk is read-only"
+    }
+  }
 }
 
 // An opening tries to save the failure of an attempt that was running, and a clock that's set back.

@@ -1,15 +1,16 @@
 // Each `with Queue` block is one run of a program. The queue does nothing as it's closed, so the
 // end of a block is as good as a kill.
 
+import grants
 import runs
-import system { FakeDisk }
+import system { FakeDisk, FakeLog }
 import verdicthooks {
   Hooks, Kind, NotOpened, NotSaved, PromotionRefused, Queue, Retry, Status, actions,
   check_promotion, open_queue,
 }
 import ./helpers {
-  Broken, ask_for, be_busy, folder, hooks_with_undo, is_refused, numbers_called, report, run_due,
-  succeed, undo_of,
+  Broken, Traffic, ask_for, be_busy, folder, hooks_with_undo, is_refused, numbers_called, report,
+  run_due, succeed, undo_of,
 }
 
 with verdicthooks, Fs, Disk, FileInfo, FileControl = FakeDisk.new()
@@ -43,6 +44,39 @@ test "a pending rollback outlasts a restart, and a finished one isn't run again"
     run_due(succeed)
     expect numbers_called() == [1]
     expect report(id: "run-2") == :accepted
+  }
+}
+
+test "an action whose hook is renamed waits silently until the old name is back"
+    with Log = FakeLog.new() {
+  with Queue = open_queue(folder()) { expect report() == :accepted }
+
+  with Queue = open_queue(folder()) {
+    runs.keeping(() => {
+      var hooks = Hooks()
+      hooks.on(:failed, :rollback, "shift", attempt => Traffic.undo(attempt))
+      hooks.run_due()
+    })
+
+    expect numbers_called().is_empty() and Log.lines.is_empty()
+    expect undo_of() == "is queued" and is_refused()
+  }
+
+  with Queue = open_queue(folder()) {
+    run_due(succeed)
+    expect numbers_called() == [1] and not is_refused()
+  }
+}
+
+test "another folder opens a new, empty queue, which refuses nothing" {
+  with Queue = open_queue(folder()) {
+    expect report() == :accepted
+    with Queue = open_queue(grants.writable("elsewhere/queue")) {
+      expect actions().is_empty() and not is_refused()
+      expect report() == :accepted
+    }
+
+    expect is_refused()
   }
 }
 

@@ -2,9 +2,11 @@
 
 import runs
 import system { FakeDisk, FakeLog }
-import verdicthooks { Hooks, Queue, Retry, open_queue }
+import verdicthooks { Hooks, NotSaved, Queue, Receipt, Retry, open_queue }
+import ./disk_helpers { Fault, break_disk, die, mend_disk }
 import ./helpers {
-  Traffic, ask_for, be_busy, folder, releases_called, report, run_due, succeed, undo_of,
+  Traffic, ask_for, be_busy, folder, numbers_called, releases_called, report, run_due, succeed,
+  undo_of,
 }
 import ./time_helpers { end_of_9999, noon }
 
@@ -12,8 +14,8 @@ with verdicthooks, Fs, Disk, FileInfo, FileControl = FakeDisk.new(), Log = FakeL
 
 const retry = Retry { first_delay: 10s }
 
-fn report_pass(release: Str) {
-  _ = runs.keeping(() => Hooks().report(release, "10%", :pass))
+fn report_pass(release: Str) -> ignorable Receipt {
+  runs.keeping(() => Hooks().report(release, "10%", :pass))
 }
 
 test "a wait is kept after 650 starts with the clock at 1970" {
@@ -63,6 +65,63 @@ test "a delay is kept after 6 starts with the clock in the year 9999" {
     run_due(be_busy)
     expect Traffic.undo.calls.size == 1 + 1
     expect undo_of() == "is retrying in 10s, attempts: 1 of 5, last error: busy"
+  }
+}
+
+test "an attempt that's found interrupted in the year 9999 gets its delay, across a restart too" {
+  stopped = "attempts: 1 of 5, last error: the program stopped during the attempt"
+  Clock.set(noon)
+  with Queue = open_queue(folder()) {
+    _ = report(retry: retry)
+    run_due(die)
+  }
+
+  Clock.set(end_of_9999)
+  with Queue = open_queue(folder()) { expect undo_of() == "is retrying in 10s, {stopped}" }
+
+  Clock.advance(4s)
+  with Queue = open_queue(folder()) { expect undo_of() == "is retrying in 6s, {stopped}" }
+}
+
+test "a jump to the year 9999 is saved with the first change that the disk takes" {
+  Clock.set(Moment.epoch())
+  with Queue = open_queue(folder()) { report_pass("web-1.0") }
+
+  Clock.set(noon)
+  with Queue = open_queue(folder()) {
+    _ = report(retry: retry)
+    run_due(be_busy)
+  }
+
+  Clock.set(end_of_9999)
+  with Queue = open_queue(folder()) {
+    break_disk(each(Fault.all))
+    expect report_pass("web-1.1") fails NotSaved { .. }
+    mend_disk()
+    expect report_pass("web-1.1") == :accepted
+  }
+
+  Clock.advance(4s)
+  with Queue = open_queue(folder()) {
+    expect undo_of() == "is retrying in 0s, attempts: 1 of 5, last error: busy"
+    run_due(succeed)
+    expect numbers_called() == [1, 2]
+  }
+}
+
+test "a clock that's an hour slow at one opening ends a wait early" {
+  Clock.set(noon)
+  with Queue = open_queue(folder()) {
+    _ = report(retry: retry)
+    run_due(() => ask_for(30m))
+  }
+
+  Clock.set(noon - 1h)
+  _ = open_queue(folder())
+
+  Clock.set(noon + 1m)
+  with Queue = open_queue(folder()) {
+    expect undo_of() == "is retrying in 0s, attempts: 1 of 5, last error: rate limited"
   }
 }
 
