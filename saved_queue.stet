@@ -1,6 +1,5 @@
 // A queue that outlasts its program. It saves each change before it makes it to a ledger, and
-// opening makes the same changes again. So a change to the ledger's rules also changes what an old
-// folder restores.
+// opening makes the same changes again. saved_format.stet has those changes.
 //
 // Monotonic times mean nothing to another run, so this ledger is given times from the queue's own
 // clock. That starts at `origin` when the folder is made. It follows the monotonic clock while the
@@ -8,7 +7,7 @@
 // often wrong would run it to the end of its range, and an opening that finds it past `max_age`
 // rewinds it.
 
-import bytes { Bytes }
+import bytes
 import grants
 import idmap { Id }
 import io
@@ -16,10 +15,10 @@ import tasks { Notify }
 import ./action { Action, HookKey, Outcome, Plan, Report }
 import ./journal { Journal, NotOpened }
 import ./ledger { Ledger, PromotionRefused, Receipt, Started }
+import ./saved_format { Change, Ending, Entry, Reporting, Rewinding, origin, replay }
 import ./status { Status }
 import ./verdicthooks { Queue }
 
-const origin = MonotonicTime.distant_past()
 const year = 24h * 365
 const max_age = year * 1_000
 const age_after_rewind = year  // This leaves room before it for what's overdue.
@@ -32,17 +31,6 @@ pub data NotSaved { reason: io.Error }
 NotSaved is Shown {
   fn text(self) -> Text { "the verdict couldn't be saved: {@reason}" }
 }
-
-// One of the journal's records, which is saved whole or not at all. Each Duration in it is a time
-// on the queue's clock, and `saved_at` is no earlier than the others, except a rewind's `from`.
-data Entry is Bytes { saved_at: Duration, time_of_day: Moment, changes: List<Change> }
-
-// An action is named by its position among all of them.
-type Change = reported(Reporting) | started(Size) | ended(Ending) | rewound(Rewinding)
-
-data Reporting { report: Report, plans: List<Plan>, at: Duration }
-data Ending { position: Size, attempt: Int, outcome: Outcome, at: Duration }
-data Rewinding { from: Duration, to: Duration } where to <= from
 
 internal locked type SavedQueue {
   ledger: Ledger,
@@ -123,46 +111,6 @@ fn SavedQueue.fail_interrupted(edit self) {
   }
 
   @save_unsaved() catch reason { @pause(reason) }
-}
-
-// Returns false if the change couldn't have been made to this ledger.
-fn replay(edit ledger: Ledger, change: Change) -> Bool {
-  // Whatever is in the folder, no change takes back what an earlier one restored.
-  claim every report in (old ledger).reported { ledger.reported.has(report) }
-  claim every id: Id<Action> {
-    if (old ledger).actions.get(id) is some(earlier) {
-      ledger.actions.get(id) is some(action)
-        and if change is :rewound(_) {
-          action.is_rescheduled(earlier)
-        } else {
-          action.follows(earlier)
-        }
-    }
-  }
-
-  match change {
-    :reported(Reporting { report, plans, at }) =>
-      ledger.record(report, plans, origin + at) is :accepted
-
-    // An action is always the next in its own hook's schedule when it starts.
-    :started(position) => {
-      action = ledger.actions.values.get(position) else return false
-      started = ledger.start_next([action.hook_key()], MonotonicTime.distant_future())
-      started?.id == ledger.actions.id_at(position)
-    }
-
-    :ended(Ending { position, attempt, outcome, at }) => {
-      action = ledger.actions.values.get(position) else return false
-      if not action.is_making(attempt) { return false }
-      ledger.finish(ledger.actions.id_at(position), attempt, outcome, origin + at)
-      true
-    }
-
-    :rewound(Rewinding { from, to }) => {
-      ledger.rewind(origin + from, origin + to)
-      true
-    }
-  }
 }
 
 // Converts a reading of the monotonic clock to the queue's clock.
