@@ -1,11 +1,6 @@
 // A queue that outlasts its program. It saves each change before it makes it to a ledger, and
-// opening makes the same changes again. saved_format.stet has those changes.
-//
-// Monotonic times mean nothing to another run, so this ledger is given times from the queue's own
-// clock. That starts at `origin` when the folder is made. It follows the monotonic clock while the
-// queue is open, and the time of day while it isn't, but only forward. So a time of day that's
-// often wrong would run it to the end of its range, and an opening that finds it past `max_age`
-// rewinds it.
+// opening makes the same changes again. saved_format.stet has those changes, and queue_clock.stet
+// has the clock whose times this ledger is given.
 
 import bytes
 import grants
@@ -15,13 +10,11 @@ import tasks { Notify }
 import ./action { Action, HookKey, Outcome, Plan, Report }
 import ./journal { Journal, NotOpened }
 import ./ledger { Ledger, PromotionRefused, Receipt, Started }
-import ./saved_format { Change, Ending, Entry, Reporting, Rewinding, origin, replay }
+import ./queue_clock { QueueClock, Reading }
+import ./saved_format { Change, Ending, Entry, Reporting, Rewinding, replay }
 import ./status { Status }
 import ./verdicthooks { Queue }
 
-const year = 24h * 365
-const max_age = year * 1_000
-const age_after_rewind = year  // This leaves room before it for what's overdue.
 const pause_after_refusal = 1s
 
 // The disk refused a new verdict. Nothing has been queued, so report it again. If it has a
@@ -35,17 +28,16 @@ NotSaved is Shown {
 internal locked type SavedQueue {
   ledger: Ledger,
   journal: Journal,
-  opened: MonotonicTime,
-  age_when_opened: Duration,
-  unsaved_rewind: List<Change>,  // The ledger has had this, so it goes first in the next save.
+  clock: QueueClock,
   unsaved: Map<Id<Action>, Ending> = Map(),  // The ledger still has these attempts as running.
-  paused_until: MonotonicTime = origin,  // A background runner leaves the disk alone until then.
+
+  // A background runner leaves the disk alone until then.
+  paused_until: MonotonicTime = MonotonicTime.distant_past(),
   logged: io.Error? = none,  // The disk's latest refusal, unless it has worked since.
 
   // Each release's verdicts that had a rollback, and that the disk has refused in this run.
   refused: Map<Text, Set<Report>> = Map(),
 }
-  claim 0s <= @age_when_opened <= max_age
   claim every release, reports in @refused {
     every report in reports { report.release == release }
   }
@@ -56,11 +48,11 @@ spec fn SavedQueue.was_refused(self, report: Report) -> Bool {
 }
 
 internal fn open(take folder: grants.Writable) -> SavedQueue fails NotOpened {
-  var ledger = Ledger(Notify.new()), saved_at = 0s
-  var time_of_day: Moment? = none
+  var ledger = Ledger(Notify.new())
+  var last_save: Reading? = none
   file = journal.open(folder, record => {
     entry = bytes.try_decode<Entry>(record) else return false
-    (saved_at, time_of_day) = (entry.saved_at, entry.time_of_day)
+    last_save = entry.reading()
     for change in entry.changes {
       if not replay(edit ledger, change) { return false }
     }
@@ -68,27 +60,13 @@ internal fn open(take folder: grants.Writable) -> SavedQueue fails NotOpened {
     true
   })
 
-  downtime = if time_of_day is some(then) { Clock.now() - then } else { 0s }
-  var age = (origin + saved_at + max(downtime, 0s)) - origin, unsaved_rewind = List<Change>()
-
-  // A rewind waits for the next save, so that just opening the queue never saves a jump forward.
-  if age > max_age {
-    ledger.rewind(origin + age, origin + age_after_rewind)
-    unsaved_rewind.push(:rewound(Rewinding { from: age, to: age_after_rewind }))
-    age = age_after_rewind
-  }
-
-  var queue = SavedQueue {
-    ledger,
-    journal: file,
-    opened: Clock.monotonic(),
-    age_when_opened: age,
-    unsaved_rewind,
-  }
+  clock = QueueClock.resume(last_save)
+  if clock.unsaved_rewind is some(rewind) { ledger.rewind(rewind.from, rewind.to) }
+  var queue = SavedQueue { ledger, journal: file, clock }
 
   // If the clock has been set back, later openings have to count from this one, or no time would
   // pass until it caught up. Should the disk refuse this, the next save or opening does the same.
-  if downtime < 0s {
+  if queue.clock.was_set_back {
     queue.save([]) catch reason { queue.pause(reason) }
   }
 
@@ -102,46 +80,30 @@ fn SavedQueue.fail_interrupted(edit self) {
   outcome = Outcome.failure("the program stopped during the attempt")
   for position, action in @ledger.actions.values {
     if action.progress is not :running { continue }
-    @unsaved[@ledger.actions.id_at(position)] = Ending {
-      position,
-      attempt: action.attempts,
-      outcome,
-      at: @age_when_opened,
-    }
+    @unsaved[@ledger.actions.id_at(position)] =
+      Ending(position, action.attempts, outcome, @clock.start)
   }
 
   @save_unsaved() catch reason { @pause(reason) }
 }
 
-// Converts a reading of the monotonic clock to the queue's clock.
-fn SavedQueue.queue_time(self, time: MonotonicTime) -> MonotonicTime {
-  // Sums of times are clamped. But whatever earlier runs did, the queue's clock keeps pace, and has
-  // room for the whole of any delay that ends within 35,000 years of the opening.
-  claim every delay: Duration {
-    elapsed = (time - @opened).micros() + delay.micros()
-    if time >= @opened and delay >= 0s and elapsed <= 35_000 * year.micros() {
-      (result + delay - origin).micros() == @age_when_opened.micros() + elapsed
-    }
-  }
-
-  origin + (@age_when_opened + (time - @opened))
-}
-
-fn SavedQueue.monotonic_time(self, time: MonotonicTime) -> MonotonicTime {
-  @opened + ((time - origin) - @age_when_opened)
-}
-
+// An opening's rewind goes first in the next save. It isn't saved sooner, so that just opening the
+// queue never saves a jump forward.
 fn SavedQueue.save(edit self, take changes: List<Change>) fails io.Error {
   claim succeeds == Journal.append returned _
   claim before Journal.append(_, record) {
     bytes.try_decode<Entry>(record) is some(entry)
-      and entry.changes == old @unsaved_rewind + old changes
+      and entry.changes
+        == if (old @clock).unsaved_rewind is some(rewind) {
+          [Change.rewound(Rewinding(rewind))] + old changes
+        } else {
+          old changes
+        }
   }
 
-  saved_at = @queue_time(Clock.monotonic()) - origin
-  entry = Entry { saved_at, time_of_day: Clock.now(), changes: @unsaved_rewind + changes }
-  @journal.append(bytes.encode(entry))
-  @unsaved_rewind = []
+  if @clock.unsaved_rewind is some(rewind) { changes.insert(0, :rewound(Rewinding(rewind))) }
+  @journal.append(bytes.encode(Entry(@clock.read(), changes)))
+  @clock.mark_rewind_saved()
   @logged = none
 }
 
@@ -157,7 +119,7 @@ fn SavedQueue.save_endings(edit self, endings: [(Id<Action>, Ending)]) fails io.
 
   @save(endings.map(((_, ending)) => :ended(ending)))
   for (id, ending) in endings {
-    @ledger.finish(id, ending.attempt, ending.outcome, origin + ending.at)
+    @ledger.finish(id, ending.attempt, ending.outcome, ending.time())
   }
 }
 
@@ -205,8 +167,8 @@ pub SavedQueue is Queue {
 
     if @ledger.reported.has(report) { return :duplicate }
 
-    time = @queue_time(now)
-    @save([:reported(Reporting { report, plans, at: time - origin })]) catch reason {
+    time = @clock.from_monotonic(now)
+    @save([:reported(Reporting(report, plans, time))]) catch reason {
       if plans.any(plan => plan.kind is :rollback) {
         @refused.get_or_insert(report.release, Set()).add(report)
       }
@@ -221,7 +183,7 @@ pub SavedQueue is Queue {
 
   fn next_due(self, keys: [HookKey]) -> MonotonicTime? {
     if not @unsaved.is_empty() { return @paused_until }
-    @ledger.next_due(keys).map(due => max(@monotonic_time(due), @paused_until))
+    @ledger.next_due(keys).map(due => max(@clock.to_monotonic(due), @paused_until))
   }
 
   fn start_next(edit self, keys: [HookKey], now: MonotonicTime) -> Started? {
@@ -236,7 +198,7 @@ pub SavedQueue is Queue {
     // An attempt that isn't made isn't counted.
     claim if result is none { Ledger.start_next never called }
 
-    time = @queue_time(now)
+    time = @clock.from_monotonic(now)
     {
       @save_unsaved()
       id = try @ledger.next_to_start(keys, time)
@@ -263,7 +225,7 @@ pub SavedQueue is Queue {
     if not action.is_making(attempt) or @unsaved.has(id) { return }
 
     position = @ledger.actions.position_of(id)
-    ending = Ending { position, attempt, outcome, at: @queue_time(now) - origin }
+    ending = Ending(position, attempt, outcome, @clock.from_monotonic(now))
     @save_endings([(id, ending)]) catch reason {
       @pause(reason)
       if @unsaved.is_empty() { @ledger.on_scheduled().wake_all() }
@@ -295,18 +257,18 @@ pub SavedQueue is Queue {
     }
 
     if @has_unsaved_verdict(release) { fail PromotionRefused { release, rollbacks: [] } }
-    @ledger.check_promotion(release, @queue_time(now))
+    @ledger.check_promotion(release, @clock.from_monotonic(now))
   }
 
   fn statuses(self, now: MonotonicTime) -> List<Status> {
-    claim result == @ledger.statuses(@queue_time(now))
+    claim result == @ledger.statuses(@clock.from_monotonic(now))
 
-    @ledger.statuses(@queue_time(now))
+    @ledger.statuses(@clock.from_monotonic(now))
   }
 
   fn statuses_of(self, release: Str, now: MonotonicTime) -> List<Status> {
-    claim result == @ledger.statuses_of(release, @queue_time(now))
+    claim result == @ledger.statuses_of(release, @clock.from_monotonic(now))
 
-    @ledger.statuses_of(release, @queue_time(now))
+    @ledger.statuses_of(release, @clock.from_monotonic(now))
   }
 }
