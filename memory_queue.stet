@@ -39,7 +39,7 @@ pub MemoryQueue is Queue {
     @ledger.finish(id, attempt, outcome, now)
   }
 
-  fn save_outcomes(self) {}
+  fn flush_outcomes(self) {}
 
   fn check_promotion(self, release: Str, now: MonotonicTime) fails PromotionRefused {
     claim if succeeds { Ledger.check_promotion(_, release, _) returned _ }

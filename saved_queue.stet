@@ -1,6 +1,7 @@
 // A queue that outlasts its program. It saves each change before it makes it to a ledger, and
 // opening makes the same changes again. saved_format.stet has those changes, and queue_clock.stet
-// has the clock whose times this ledger is given.
+// has the clock whose times this ledger is given. This module decides when to save, and what to do
+// while the disk refuses.
 
 import bytes
 import grants
@@ -15,7 +16,7 @@ import ./saved_format { Change, Ending, Entry, Reporting, Rewinding, replay }
 import ./status { Status }
 import ./verdicthooks { Queue }
 
-const pause_after_refusal = 1s
+const backoff = 1s
 
 // The disk refused a new verdict. Nothing has been queued, so report it again. If it has a
 // rollback, its release is refused until then, or until the queue is closed.
@@ -29,11 +30,13 @@ internal locked type SavedQueue {
   ledger: Ledger,
   journal: Journal,
   clock: QueueClock,
-  unsaved: Map<Id<Action>, Ending> = Map(),  // The ledger still has these attempts as running.
 
-  // A background runner leaves the disk alone until then.
-  paused_until: MonotonicTime = MonotonicTime.distant_past(),
-  logged: io.Error? = none,  // The disk's latest refusal, unless it has worked since.
+  // The ledger still has these attempts as running.
+  unsaved_outcomes: Map<Id<Action>, Ending> = Map(),
+
+  // A background runner leaves the disk alone until this time, which is on the monotonic clock.
+  backoff_end: MonotonicTime = MonotonicTime.distant_past(),
+  logged_error: io.Error? = none,  // Why a runner's save last failed, unless one has worked since.
 
   // Each release's verdicts that had a rollback, and that the disk has refused in this run.
   refused: Map<Text, Set<Report>> = Map(),
@@ -67,24 +70,23 @@ internal fn open(take folder: grants.Writable) -> SavedQueue fails NotOpened {
   // If the clock has been set back, later openings have to count from this one, or no time would
   // pass until it caught up. Should the disk refuse this, the next save or opening does the same.
   if queue.clock.was_set_back {
-    queue.save([]) catch reason { queue.pause(reason) }
+    queue.save([]) catch reason { queue.log_and_back_off(reason) }
   }
 
   queue.fail_interrupted()
+  queue.flush_outcomes()
   queue
 }
 
-// Fails each attempt that the last program left running. That's saved like any other outcome, so a
-// later opening doesn't do it again.
+// Fails each attempt that the last program left running. That waits to be saved like any other
+// outcome, so a later opening doesn't do it again.
 fn SavedQueue.fail_interrupted(edit self) {
   outcome = Outcome.failure("the program stopped during the attempt")
   for position, action in @ledger.actions.values {
     if action.progress is not :running { continue }
-    @unsaved[@ledger.actions.id_at(position)] =
+    @unsaved_outcomes[@ledger.actions.id_at(position)] =
       Ending(position, action.attempts, outcome, @clock.start)
   }
-
-  @save_unsaved() catch reason { @pause(reason) }
 }
 
 // An opening's rewind goes first in the next save. It isn't saved sooner, so that just opening the
@@ -104,10 +106,11 @@ fn SavedQueue.save(edit self, take changes: List<Change>) fails io.Error {
   if @clock.unsaved_rewind is some(rewind) { changes.insert(0, :rewound(Rewinding(rewind))) }
   @journal.append(bytes.encode(Entry(@clock.read(), changes)))
   @clock.mark_rewind_saved()
-  @logged = none
+  @logged_error = none
 }
 
-fn SavedQueue.save_endings(edit self, endings: [(Id<Action>, Ending)]) fails io.Error {
+// Saves these outcomes as one change, and only then gives them to the ledger.
+fn SavedQueue.save_and_finish(edit self, endings: [(Id<Action>, Ending)]) fails io.Error {
   claim if fails { identical(@ledger, old @ledger) }
   claim before Ledger.finish(_, _, attempt, outcome, _) {
     any SavedQueue.save(_, changes) returned _ {
@@ -123,20 +126,14 @@ fn SavedQueue.save_endings(edit self, endings: [(Id<Action>, Ending)]) fails io.
   }
 }
 
-fn SavedQueue.save_unsaved(edit self) fails io.Error {
-  if @unsaved.is_empty() { return }
-  @save_endings(@unsaved.map((id, ending) => (id, ending)))
-  @unsaved = Map()
-}
-
 // The queue logs this for its runners, so that a program with a queue in memory needs no log.
-fn SavedQueue.pause(edit self, reason: io.Error) {
-  @paused_until = Clock.monotonic() + pause_after_refusal
-  if @logged != reason {
+fn SavedQueue.log_and_back_off(edit self, reason: io.Error) {
+  @backoff_end = Clock.monotonic() + backoff
+  if @logged_error != reason {
     Log.line("verdicthooks: actions wait until the queue can be saved: {reason}")
   }
 
-  @logged = reason
+  @logged_error = reason
 }
 
 fn SavedQueue.has_unsaved_verdict(self, release: Str) -> Bool {
@@ -182,12 +179,12 @@ pub SavedQueue is Queue {
   fn on_scheduled(self) -> Notify { @ledger.on_scheduled() }
 
   fn next_due(self, keys: [HookKey]) -> MonotonicTime? {
-    if not @unsaved.is_empty() { return @paused_until }
-    @ledger.next_due(keys).map(due => max(@clock.to_monotonic(due), @paused_until))
+    if not @unsaved_outcomes.is_empty() { return @backoff_end }
+    @ledger.next_due(keys).map(due => max(@clock.to_monotonic(due), @backoff_end))
   }
 
   fn start_next(edit self, keys: [HookKey], now: MonotonicTime) -> Started? {
-    claim never uses Ledger.finish except [SavedQueue.save_endings]
+    claim never uses Ledger.finish except [SavedQueue.save_and_finish]
     claim before Ledger.start_next(_, asked, _) { asked == keys }
     claim if result is some(started) {
       any SavedQueue.save(_, changes) returned _ {
@@ -198,13 +195,14 @@ pub SavedQueue is Queue {
     // An attempt that isn't made isn't counted.
     claim if result is none { Ledger.start_next never called }
 
+    // No attempt starts until those that have ended are saved.
+    @flush_outcomes()
+    if not @unsaved_outcomes.is_empty() { return none }
+
     time = @clock.from_monotonic(now)
-    {
-      @save_unsaved()
-      id = try @ledger.next_to_start(keys, time)
-      @save([:started(@ledger.actions.position_of(id))])
-    } catch reason {
-      @pause(reason)
+    id = try @ledger.next_to_start(keys, time)
+    @save([:started(@ledger.actions.position_of(id))]) catch reason {
+      @log_and_back_off(reason)
       return none
     }
 
@@ -212,8 +210,8 @@ pub SavedQueue is Queue {
   }
 
   fn finish(edit self, id: Id<Action>, attempt: Int, outcome: Outcome, now: MonotonicTime) {
-    claim never uses Ledger.finish except [SavedQueue.save_endings]
-    claim before SavedQueue.save_endings(_, endings) {
+    claim never uses Ledger.finish except [SavedQueue.save_and_finish]
+    claim before SavedQueue.save_and_finish(_, endings) {
       endings is [(ended, ending)]
         and ended == id
         and ending.attempt == attempt
@@ -222,21 +220,27 @@ pub SavedQueue is Queue {
 
     // As in the ledger, only an attempt's first outcome counts.
     action = @ledger.actions.get(id) else panic("the attempt was started by this queue")
-    if not action.is_making(attempt) or @unsaved.has(id) { return }
+    if not action.is_making(attempt) or @unsaved_outcomes.has(id) { return }
 
     position = @ledger.actions.position_of(id)
     ending = Ending(position, attempt, outcome, @clock.from_monotonic(now))
-    @save_endings([(id, ending)]) catch reason {
-      @pause(reason)
-      if @unsaved.is_empty() { @ledger.on_scheduled().wake_all() }
-      @unsaved[id] = ending
+    @save_and_finish([(id, ending)]) catch reason {
+      @log_and_back_off(reason)
+      if @unsaved_outcomes.is_empty() { @ledger.on_scheduled().wake_all() }
+      @unsaved_outcomes[id] = ending
     }
   }
 
-  fn save_outcomes(edit self) {
-    claim @unsaved.is_empty() or Journal.append failed _
+  fn flush_outcomes(edit self) {
+    claim @unsaved_outcomes.is_empty() or Journal.append failed _
 
-    @save_unsaved() catch reason { @pause(reason) }
+    if @unsaved_outcomes.is_empty() { return }
+    @save_and_finish(@unsaved_outcomes.map((id, ending) => (id, ending))) catch reason {
+      @log_and_back_off(reason)
+      return
+    }
+
+    @unsaved_outcomes = Map()
   }
 
   fn check_promotion(self, release: Str, now: MonotonicTime) fails PromotionRefused {

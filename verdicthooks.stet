@@ -41,7 +41,7 @@ pub port Queue {
   internal finish(id: Id<Action>, attempt: Int, outcome: Outcome, now: MonotonicTime)
 
   // Tries now to save each outcome that the disk has refused.
-  internal save_outcomes()
+  internal flush_outcomes()
 
   internal check_promotion(release: Str, now: MonotonicTime) readonly fails PromotionRefused
   internal statuses(now: MonotonicTime) readonly -> List<Status>
@@ -305,7 +305,7 @@ pub fn Hooks.run_until_canceled(self) uses Queue, Clock, tasks {
 
 // The program may exit as soon as a runner has ended, and an outcome that's still unsaved would
 // then count as an interrupted attempt. So however a runner ends, the disk gets one more try.
-unique type Runner {} cleanup Queue.save_outcomes()
+unique type Runner {} cleanup Queue.flush_outcomes()
 
 fn wait_for_next(keys: [HookKey]) -> tasks.Next<Running> {
   claim before Queue.start_next(_, now) { Clock.monotonic returned now }
