@@ -31,23 +31,26 @@ internal locked type SavedQueue {
   journal: Journal,
   clock: QueueClock,
 
+  // Each release's verdicts that have a rollback, from when a save of one fails until one works.
+  unsaved_verdicts: Map<Text, Set<Report>> = Map(),
+
   // The ledger still has these attempts as running.
   unsaved_outcomes: Map<Id<Action>, Ending> = Map(),
 
   // A background runner leaves the disk alone until this time, which is on the monotonic clock.
   backoff_end: MonotonicTime = MonotonicTime.distant_past(),
   logged_error: io.Error? = none,  // Why a runner's save last failed, unless one has worked since.
-
-  // Each release's verdicts that had a rollback, and that the disk has refused in this run.
-  refused: Map<Text, Set<Report>> = Map(),
 }
-  claim every release, reports in @refused {
-    every report in reports { report.release == release }
+  claim every release, reports in @unsaved_verdicts {
+    every report in reports {
+      report.release == release and not @ledger.reported.has(report)
+    }
   }
-  claim every method except [record] { identical(@refused, old @refused) }
 
-spec fn SavedQueue.was_refused(self, report: Report) -> Bool {
-  @refused.get(report.release) is some(reports) and reports.has(report)
+  claim every method except [record] { identical(@unsaved_verdicts, old @unsaved_verdicts) }
+
+spec fn SavedQueue.is_unsaved(self, report: Report) -> Bool {
+  @unsaved_verdicts.get(report.release) is some(reports) and reports.has(report)
 }
 
 internal fn open(take folder: grants.Writable) -> SavedQueue fails NotOpened {
@@ -137,21 +140,22 @@ fn SavedQueue.log_and_back_off(edit self, reason: io.Error) {
 }
 
 fn SavedQueue.has_unsaved_verdict(self, release: Str) -> Bool {
-  claim result == any report: Report {
-    report.release == release and @was_refused(report) and not @ledger.reported.has(report)
-  }
+  claim result == any report: Report { report.release == release and @is_unsaved(report) }
 
-  @refused.get(release) is some(reports) and reports.any(report => not @ledger.reported.has(report))
+  @unsaved_verdicts.get(release) is some(reports) and not reports.is_empty()
 }
 
 pub SavedQueue is Queue {
   fn record(edit self, report: Report, plans: [Plan], now: MonotonicTime) -> Receipt
       fails NotSaved {
     claim if fails { identical(@ledger, old @ledger) }
+
+    // A verdict with a rollback is unsaved from a report of it that fails until it's in the ledger.
+    claim if succeeds { @ledger.reported.has(report) }
+    claim @is_unsaved(report)
+      == (fails and ((old self).is_unsaved(report) or plans.any(plan => plan.kind is :rollback)))
     claim every other: Report {
-      @was_refused(other)
-        == ((old self).was_refused(other)
-          or (other == report and fails and plans.any(plan => plan.kind is :rollback)))
+      other == report or @is_unsaved(other) == (old self).is_unsaved(other)
     }
 
     claim if succeeds { (result is :duplicate) == (old @ledger).reported.has(report) }
@@ -167,12 +171,13 @@ pub SavedQueue is Queue {
     time = @clock.from_monotonic(now)
     @save([:reported(Reporting(report, plans, time))]) catch reason {
       if plans.any(plan => plan.kind is :rollback) {
-        @refused.get_or_insert(report.release, Set()).add(report)
+        @unsaved_verdicts.get_or_insert(report.release, Set()).add(report)
       }
 
       fail NotSaved { reason }
     }
 
+    if edit @unsaved_verdicts.get(report.release) is some(reports) { reports.swap_remove(report) }
     @ledger.record(report, plans, time)
   }
 
@@ -255,9 +260,7 @@ pub SavedQueue is Queue {
 
     // A release is never let through while a verdict that would roll it back is missing.
     claim every report: Report {
-      if succeeds and report.release == release and @was_refused(report) {
-        @ledger.reported.has(report)
-      }
+      if succeeds and report.release == release { not @is_unsaved(report) }
     }
 
     if @has_unsaved_verdict(release) { fail PromotionRefused { release, rollbacks: [] } }
