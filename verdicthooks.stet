@@ -2,9 +2,12 @@
 // until its rollbacks have succeeded.
 //
 // `Hooks` holds the code to run, which can't be kept in shared state. `Queue` holds all the state,
-// so that any task can check a promotion or list the actions while others run.
+// so that any task can check a promotion or list the actions while others run. How the actions
+// are run is in runner.stet.
 
 pub module
+
+part runner
 
 // A panic while the queue is being changed would end the whole program.
 must only panic explicitly
@@ -56,6 +59,33 @@ pub fn new_queue() -> MemoryQueue uses tasks { MemoryQueue() }
 pub fn open_queue(take folder: grants.Writable) -> SavedQueue fails NotOpened
     uses files, Clock, tasks, Log {
   saved_queue.open(folder)
+}
+
+// Fails while any of the release's rollbacks is unfinished or has been abandoned, or a verdict that
+// would have queued one couldn't be saved. Call it just before each promotion, since a new verdict
+// may change the answer.
+pub fn check_promotion(release: Str) fails PromotionRefused uses Queue, Clock {
+  claim before Queue.check_promotion(asked, _) { asked == release }
+  claim if succeeds { last Queue.check_promotion returned _ }
+  claim if fails refusal { Queue.check_promotion failed refusal }
+
+  Queue.check_promotion(release, Clock.monotonic())
+}
+
+// Lists every action, in the order they were queued.
+pub fn actions() -> List<Status> uses Queue, Clock {
+  claim any Queue.statuses(now) returned all { result == all and Clock.monotonic returned now }
+
+  Queue.statuses(Clock.monotonic())
+}
+
+// Lists one release's actions, in the order they were queued.
+pub fn actions_of(release: Str) -> List<Status> uses Queue, Clock {
+  claim any Queue.statuses_of(asked, now) returned all {
+    asked == release and result == all and Clock.monotonic returned now
+  }
+
+  Queue.statuses_of(release, Clock.monotonic())
 }
 
 // What an action is told each time that it runs. `number` is 1 the first time.
@@ -117,14 +147,6 @@ spec fn Hook.is_for(self, verdict: Verdict, name: Str) -> Bool {
 // Lists what's registered, apart from the code to run.
 spec fn Hooks.registered(self) -> [(Verdict, Plan)] {
   @hooks.map(hook => (hook.verdict, hook.plan))
-}
-
-spec fn Hooks.has(self, verdict: Verdict, name: Str, kind: Kind) -> Bool {
-  @hooks.any(hook => hook.is_for(verdict, name) and hook.plan.kind == kind)
-}
-
-spec fn Hooks.has_exactly(self, keys: [HookKey]) -> Bool {
-  every key: HookKey { keys.has(key) == @has(key.verdict, key.name, key.kind) }
 }
 
 pub data NameTaken { verdict: Verdict, name: Text }
@@ -223,12 +245,6 @@ fn Hooks.find(self, verdict: Verdict, name: Str) -> read Hook? {
   @hooks.first_where(hook => hook.verdict == verdict and hook.plan.name == name)
 }
 
-fn Hooks.keys(self) -> List<HookKey> {
-  claim @has_exactly(result)
-
-  @hooks.map(hook => HookKey { verdict: hook.verdict, name: hook.plan.name, kind: hook.plan.kind })
-}
-
 // Queues the verdict's actions, without running them. If this stage of this release has already had
 // the same verdict with the same `analysis_id`, it does nothing. So give each analysis its own id,
 // or a second failure is taken for a repeat. An empty id is the same as none. It only fails if a
@@ -270,23 +286,6 @@ pub fn Hooks.run_due(self) uses Queue, Clock, tasks {
   @run_due_at(Clock.monotonic())
 }
 
-fn Hooks.run_due_at(self, now: MonotonicTime) {
-  // A retry that comes due during the call is left for the next one.
-  claim before Queue.start_next(_, time) { time == now }
-  claim never uses Queue.finish except [Hooks.run, finish_as_stopped]
-
-  // The queue only starts an action whose key it's given, so this uses no other runner's attempts.
-  claim before Queue.start_next(keys, _) { @has_exactly(keys) }
-
-  keys = @keys()
-  _runner = Runner {}
-  tasks.workers(
-    max_tasks: tasks.unlimited,
-    () => if start_next(keys, now) is some(running) { :ok(running) } else { :done },
-    running => @run(running),
-  )
-}
-
 // Runs each action that has a hook here as it comes due, until this task is canceled or reaches its
 // deadline. Several tasks or cores may call this at once, and each attempt goes to one of them.
 pub fn Hooks.run_until_canceled(self) uses Queue, Clock, tasks {
@@ -301,145 +300,4 @@ pub fn Hooks.run_until_canceled(self) uses Queue, Clock, tasks {
 
   // With any limit, enough announcements that hang would keep a rollback from starting.
   tasks.workers(max_tasks: tasks.unlimited, () => wait_for_next(keys), running => @run(running))
-}
-
-// The program may exit as soon as a runner has ended, and an outcome that's still unsaved would
-// then count as an interrupted attempt. So however a runner ends, the disk gets one more try.
-unique type Runner {} cleanup Queue.flush_outcomes()
-
-fn wait_for_next(keys: [HookKey]) -> tasks.Next<Running> {
-  claim before Queue.start_next(_, now) { Clock.monotonic returned now }
-
-  if start_next(keys, Clock.monotonic()) is some(running) { return :ok(running) }
-
-  due = Queue.next_due(keys)
-  timeout = if due is some(time) { max(time - Clock.monotonic(), 0s) } else { forever }
-  _ = Queue.on_scheduled().wait_until(timeout, () => Queue.next_due(keys) != due)
-  if tasks.is_canceled() { :done } else { :not_yet }
-}
-
-// A panic or a limit stops a task at once. Without the cleanup, its action would stay running
-// forever.
-unique type Running { id: Id<Action>, attempt: Int, action: Action }
-  cleanup finish_as_stopped(id, attempt)
-
-fn finish_as_stopped(id: Id<Action>, attempt: Int) {
-  claim before Queue.finish(_, _, outcome, _) { outcome is :failure(_) }
-
-  finish(id, attempt, :failure("the attempt panicked or was stopped"))
-}
-
-fn start_next(keys: [HookKey], now: MonotonicTime) -> Running? {
-  claim before Queue.start_next(_, time) { time == now }
-  claim Queue.start_next.calls.size <= 1
-  claim every Queue.start_next(_) returned answer {
-    if answer is some(started) {
-      result is some(running)
-        and running.id == started.id
-        and running.action == started.action
-        and running.attempt == started.action.attempts
-    }
-  }
-
-  // A canceled task starts nothing, since that would use up an attempt that couldn't work.
-  if tasks.is_canceled() { return none }
-  started = try Queue.start_next(keys, now)
-  Running { id: started.id, attempt: started.action.attempts, action: started.action }
-}
-
-fn finish(id: Id<Action>, attempt: Int, outcome: Outcome) {
-  claim before Queue.finish(_, _, _, now) { Clock.monotonic returned now }
-
-  Queue.finish(id, attempt, outcome, Clock.monotonic())
-}
-
-fn Hooks.run(self, running: Running) {
-  claim Hooks.attempt.calls.size <= 1
-  claim before Hooks.attempt(_, action) { action == running.action }
-  claim before Queue.finish(id, attempt, outcome, _) {
-    id == running.id and attempt == running.attempt and Hooks.attempt returned outcome
-  }
-
-  claim Queue.finish called
-
-  finish(running.id, running.attempt, @attempt(running.action))
-}
-
-fn Hooks.attempt(self, action: Action) -> Outcome {
-  claim Hook.call.calls.size <= 1
-  claim if result is :success { Hook.call returned :success }
-
-  // Even a timeout or a cancel neither loses the hook's wait nor makes one up.
-  claim any Hook.call(_) returned outcome { result.wait() == outcome.wait() }
-
-  claim before Hook.call(_, attempt) {
-    Report {
-      release: attempt.release,
-      stage: attempt.stage,
-      verdict: attempt.verdict,
-      analysis_id: attempt.analysis_id,
-    } == action.report
-      and attempt.name == action.plan.name
-      and attempt.number == action.attempts
-  }
-
-  // Whichever hooks queued the action, only one that's registered as a rollback can complete a
-  // rollback, and traffic is never rolled back in place of a pause or an announcement.
-  claim if Hook.call called {
-    @has(action.report.verdict, action.plan.name, action.plan.kind)
-  }
-
-  Report { release, stage, verdict, analysis_id } = action.report
-  name = action.plan.name
-  hook = @find(verdict, name) else panic("a runner has a hook for each action that it starts")
-  if hook.plan.kind != action.plan.kind { panic("that hook is of the action's kind") }
-
-  attempt = Attempt { release, stage, verdict, name, number: action.attempts, analysis_id }
-  match tasks.within(action.plan.retry.attempt_timeout, () => hook.call(attempt)) {
-    :whole(outcome) => outcome
-
-    // An action that ignores an interrupted wait returns with its work half done.
-    :cut_short(outcome) => {
-      why = if tasks.is_canceled() { "the attempt was canceled" } else { "the attempt timed out" }
-      match outcome {
-        :success => :failure(why)
-        :failure(error) => :failure("{why}: {error}")
-        :failure_with_wait(error, wait) => :failure_with_wait("{why}: {error}", wait)
-      }
-    }
-  }
-}
-
-fn Hook.call(self, attempt: Attempt) -> Outcome {
-  // Otherwise a rollback could be listed as done because some other action had run.
-  proved require @is_for(attempt.verdict, attempt.name)
-
-  @run(attempt)
-}
-
-// Fails while any of the release's rollbacks is unfinished or has been abandoned, or a verdict that
-// would have queued one couldn't be saved. Call it just before each promotion, since a new verdict
-// may change the answer.
-pub fn check_promotion(release: Str) fails PromotionRefused uses Queue, Clock {
-  claim before Queue.check_promotion(asked, _) { asked == release }
-  claim if succeeds { last Queue.check_promotion returned _ }
-  claim if fails refusal { Queue.check_promotion failed refusal }
-
-  Queue.check_promotion(release, Clock.monotonic())
-}
-
-// Lists every action, in the order they were queued.
-pub fn actions() -> List<Status> uses Queue, Clock {
-  claim any Queue.statuses(now) returned all { result == all and Clock.monotonic returned now }
-
-  Queue.statuses(Clock.monotonic())
-}
-
-// Lists one release's actions, in the order they were queued.
-pub fn actions_of(release: Str) -> List<Status> uses Queue, Clock {
-  claim any Queue.statuses_of(asked, now) returned all {
-    asked == release and result == all and Clock.monotonic returned now
-  }
-
-  Queue.statuses_of(release, Clock.monotonic())
 }
