@@ -19,28 +19,28 @@ fn Hooks.keys(self) -> List<HookKey> {
 fn Hooks.run_due_at(self, now: MonotonicTime) {
   // A retry that comes due during the call is left for the next one.
   claim before Queue.start_next(_, time) { time == now }
-  claim never uses Queue.finish except [Hooks.run, finish_as_stopped]
+  claim never uses Queue.finish except [Hooks.make_attempt, end_as_stopped]
 
   // The queue only starts an action whose key it's given, so this uses no other runner's attempts.
   claim before Queue.start_next(keys, _) { @has_exactly(keys) }
 
   keys = @keys()
-  _runner = Runner {}
+  _final_flush = FinalFlush {}
   tasks.workers(
     max_tasks: tasks.unlimited,
-    () => if start_next(keys, now) is some(running) { :ok(running) } else { :done },
-    running => @run(running),
+    () => if begin_attempt(keys, now) is some(running) { :ok(running) } else { :done },
+    running => @make_attempt(running),
   )
 }
 
 // The program may exit as soon as a runner has ended, and an outcome that's still unsaved would
 // then count as an interrupted attempt. So however a runner ends, the disk gets one more try.
-unique type Runner {} cleanup Queue.flush_outcomes()
+unique type FinalFlush {} cleanup Queue.flush_outcomes()
 
-fn wait_for_next(keys: [HookKey]) -> tasks.Next<Running> {
+fn begin_attempt_or_wait(keys: [HookKey]) -> tasks.Next<RunningAttempt> {
   claim before Queue.start_next(_, now) { Clock.monotonic returned now }
 
-  if start_next(keys, Clock.monotonic()) is some(running) { return :ok(running) }
+  if begin_attempt(keys, Clock.monotonic()) is some(running) { return :ok(running) }
 
   due = Queue.next_due(keys)
   timeout = if due is some(time) { max(time - Clock.monotonic(), 0s) } else { forever }
@@ -50,16 +50,16 @@ fn wait_for_next(keys: [HookKey]) -> tasks.Next<Running> {
 
 // A panic or a limit stops a task at once. Without the cleanup, its action would stay running
 // forever.
-unique type Running { id: Id<Action>, attempt: Int, action: Action }
-  cleanup finish_as_stopped(id, attempt)
+unique type RunningAttempt { id: Id<Action>, attempt: Int, action: Action }
+  cleanup end_as_stopped(id, attempt)
 
-fn finish_as_stopped(id: Id<Action>, attempt: Int) {
+fn end_as_stopped(id: Id<Action>, attempt: Int) {
   claim before Queue.finish(_, _, outcome, _) { outcome is :failure(_) }
 
-  finish(id, attempt, :failure("the attempt panicked or was stopped"))
+  end_attempt(id, attempt, :failure("the attempt panicked or was stopped"))
 }
 
-fn start_next(keys: [HookKey], now: MonotonicTime) -> Running? {
+fn begin_attempt(keys: [HookKey], now: MonotonicTime) -> RunningAttempt? {
   claim before Queue.start_next(_, time) { time == now }
   claim Queue.start_next.calls.size <= 1
   claim every Queue.start_next(_) returned answer {
@@ -74,28 +74,30 @@ fn start_next(keys: [HookKey], now: MonotonicTime) -> Running? {
   // A canceled task starts nothing, since that would use up an attempt that couldn't work.
   if tasks.is_canceled() { return none }
   started = try Queue.start_next(keys, now)
-  Running { id: started.id, attempt: started.action.attempts, action: started.action }
+  RunningAttempt { id: started.id, attempt: started.action.attempts, action: started.action }
 }
 
-fn finish(id: Id<Action>, attempt: Int, outcome: Outcome) {
+fn end_attempt(id: Id<Action>, attempt: Int, outcome: Outcome) {
   claim before Queue.finish(_, _, _, now) { Clock.monotonic returned now }
 
   Queue.finish(id, attempt, outcome, Clock.monotonic())
 }
 
-fn Hooks.run(self, running: Running) {
-  claim Hooks.attempt.calls.size <= 1
-  claim before Hooks.attempt(_, action) { action == running.action }
+// Calls the hook for an attempt that has begun, and gives the queue its outcome.
+fn Hooks.make_attempt(self, running: RunningAttempt) {
+  claim Hooks.outcome_of.calls.size <= 1
+  claim before Hooks.outcome_of(_, action) { action == running.action }
   claim before Queue.finish(id, attempt, outcome, _) {
-    id == running.id and attempt == running.attempt and Hooks.attempt returned outcome
+    id == running.id and attempt == running.attempt and Hooks.outcome_of returned outcome
   }
 
   claim Queue.finish called
 
-  finish(running.id, running.attempt, @attempt(running.action))
+  end_attempt(running.id, running.attempt, @outcome_of(running.action))
 }
 
-fn Hooks.attempt(self, action: Action) -> Outcome {
+// Calls the action's hook under its time limit. If that or a cancel interrupts it, it has failed.
+fn Hooks.outcome_of(self, action: Action) -> Outcome {
   claim Hook.call.calls.size <= 1
   claim if result is :success { Hook.call returned :success }
 
@@ -140,9 +142,10 @@ fn Hooks.attempt(self, action: Action) -> Outcome {
   }
 }
 
+// This is the only call of a hook's code, so that the claims above can speak of it.
 fn Hook.call(self, attempt: Attempt) -> Outcome {
   // Otherwise a rollback could be listed as done because some other action had run.
   proved require @is_for(attempt.verdict, attempt.name)
 
-  @run(attempt)
+  @code(attempt)
 }

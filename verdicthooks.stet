@@ -138,7 +138,7 @@ pub type Hooks { hooks: List<Hook> = [] }
     }
   }
 
-type Hook { verdict: Verdict, plan: Plan, run: later fn(Attempt) -> Outcome }
+type Hook { verdict: Verdict, plan: Plan, code: later fn(Attempt) -> Outcome }
 
 spec fn Hook.is_for(self, verdict: Verdict, name: Str) -> Bool {
   @verdict == verdict and @plan.name == name
@@ -185,7 +185,7 @@ pub fn Hooks.on<E: Shown>(
   @hooks.push(Hook {
     verdict,
     plan: Plan { name, kind, retry },
-    run: attempt => {
+    code: attempt => {
       run(attempt) catch failure {
         return match failure {
           RetryAfter { reason, wait } => :failure_with_wait(reason, wait)
@@ -289,15 +289,19 @@ pub fn Hooks.run_due(self) uses Queue, Clock, tasks {
 // Runs each action that has a hook here as it comes due, until this task is canceled or reaches its
 // deadline. Several tasks or cores may call this at once, and each attempt goes to one of them.
 pub fn Hooks.run_until_canceled(self) uses Queue, Clock, tasks {
-  claim never uses Queue.finish except [Hooks.run, finish_as_stopped]
+  claim never uses Queue.finish except [Hooks.make_attempt, end_as_stopped]
 
   // This neither uses another runner's attempts nor stays awake for them.
   claim before Queue.start_next(keys, _) { @has_exactly(keys) }
   claim before Queue.next_due(keys) { @has_exactly(keys) }
 
   keys = @keys()
-  _runner = Runner {}
+  _final_flush = FinalFlush {}
 
   // With any limit, enough announcements that hang would keep a rollback from starting.
-  tasks.workers(max_tasks: tasks.unlimited, () => wait_for_next(keys), running => @run(running))
+  tasks.workers(
+    max_tasks: tasks.unlimited,
+    () => begin_attempt_or_wait(keys),
+    running => @make_attempt(running),
+  )
 }
