@@ -30,19 +30,30 @@ NotOpened is Shown {
 }
 
 internal unique type Journal {
-  folder_lock: io.File,
-  lock: io.File,
+  locks: Locks,
   file: io.File,
   size: Size,             // This much of the file is confirmed.
   may_have_excess: Bool,  // A crash or a failed write may have left more than that.
   read_only: FsError?,    // If this is set, it's why a file could only be opened for reading.
 }
 
+// The folder and its file "lock", which stay locked for as long as they're open.
+unique type Locks { folder: io.File, file: io.File }
+
 // Opens the journal in `folder`, and creates either if it's missing. Each record is passed to
 // `replay`, which says whether it made sense.
 internal fn open(take folder: grants.Writable, replay: fn([u8]) -> Bool) -> Journal
     fails NotOpened {
-  lock_and_replay(edit folder, replay) catch failure {
+  {
+    make_folder(edit folder)
+    (locks, lock_read_only) = take_locks(edit folder)
+    size = restore(edit folder, locks.file, replay)
+    (file, read_only) = open_or_read(edit folder, records_name, :write)
+
+    // A half-written record may still follow the whole ones. Opening has to work on a disk that
+    // refuses writes, so cutting that off is left to the first append.
+    Journal { locks, file, size, may_have_excess: true, read_only: read_only else lock_read_only }
+  } catch failure {
     match failure {
       NotOpened(reason) => fail reason
       Damaged(damage) => fail NotOpened.damaged(damage.at)
@@ -51,25 +62,28 @@ internal fn open(take folder: grants.Writable, replay: fn([u8]) -> Bool) -> Jour
   }
 }
 
-fn lock_and_replay(edit folder: grants.Writable, replay: fn([u8]) -> Bool) -> Journal {
+fn make_folder(edit folder: grants.Writable) {
   // This syncs even a folder that's there, but one that has a queue was synced before it got that.
   folder.make_folders(".") catch error {
     if not (folder.readable.exists(records_name) catch _ { false }) { fail error }
   }
+}
 
-  var read_only: FsError? = none
-  lock = open_or_read(edit folder, lock_name, :open_or_create, edit read_only)
-  lock_alone(lock, if read_only is none { :exclusive } else { :shared })
+// If "lock" could only be opened for reading, this also returns why.
+fn take_locks(edit folder: grants.Writable) -> (Locks, FsError?) {
+  (file, read_only) = open_or_read(edit folder, lock_name, :open_or_create)
+  lock_alone(file, if read_only is none { :exclusive } else { :shared })
+
   folder_lock = folder.open(".", :read, none)
   lock_alone(folder_lock, :shared)
+  (Locks { folder: folder_lock, file }, read_only)
+}
 
+// Replays the whole records, sees that they're all confirmed, and returns where they end.
+fn restore(edit folder: grants.Writable, lock: io.File, replay: fn([u8]) -> Bool) -> Size {
   confirmed = frames.checked_size_at(lock.read_all(), 0) else 0
-  contents = if confirmed == 0 and not folder.readable.exists(records_name) {
-    copy frames.signature.bytes
-  } else {
-    folder.readable.read(records_name)
-  }
-
+  is_new = confirmed == 0 and not folder.readable.exists(records_name)
+  contents = if is_new { copy frames.signature.bytes } else { folder.readable.read(records_name) }
   size = frames.read(contents, confirmed, replay)
 
   // Bytes whose sync failed still read back, but no later sync saves them. So a new copy is the
@@ -79,22 +93,19 @@ fn lock_and_replay(edit folder: grants.Writable, replay: fn([u8]) -> Bool) -> Jo
     note_confirmed(lock, size)
   }
 
-  file = open_or_read(edit folder, records_name, :write, edit read_only)
-  Journal { folder_lock, lock, file, size, may_have_excess: true, read_only }
+  size
 }
 
-// If the file may not be written, this opens it for reading instead, and says why in `read_only`.
-fn open_or_read(
-  edit folder: grants.Writable,
-  name: Str,
-  mode: OpenMode,
-  edit read_only: FsError?,
-) -> io.File fails io.Error {
-  folder.open(name, mode, none) catch error {
+// If the file may not be written, this opens it for reading instead, and also returns why.
+fn open_or_read(edit folder: grants.Writable, name: Str, mode: OpenMode) -> (io.File, FsError?)
+    fails io.Error {
+  file = folder.open(name, mode, none) catch error {
     if error.reason is not :denied | :read_only { fail error }
-    read_only = error.reason
-    folder.open(name, :read, none) catch _ { fail error }
+    readable = folder.open(name, :read, none) catch _ { fail error }
+    return (readable, error.reason)
   }
+
+  (file, none)
 }
 
 // Fails unless this handle has the only lock. One that's only open for reading has to take a shared
@@ -137,6 +148,8 @@ internal fn Journal.append(edit self, record: [u8]) fails io.Error {
   // A record that has been confirmed is never cut off.
   claim before Disk.truncate_and_reopen(_, size) { size == old @size }
 
+  // The reason alone would mislead once the disk is mended, since these files stay read-only. An
+  // io.Error has no message, so as in std's own errors, the advice is a note at the end of `path`.
   if @read_only is some(reason) {
     path = "{records_name} (it was opened read-only, so open the queue again to save)"
     fail io.Error { path, reason }
@@ -154,7 +167,7 @@ internal fn Journal.append(edit self, record: [u8]) fails io.Error {
   }
 
   @size = Size.of(@size + frame.size) else panic("no disk takes a file that large")
-  note_confirmed(@lock, @size)
+  note_confirmed(@locks.file, @size)
 }
 
 fn Journal.write_and_sync(self, frame: [u8]) fails io.Error {
