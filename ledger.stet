@@ -30,6 +30,8 @@ type Release { name: Text }
 // The next attempt of a waiting action.
 type Appointment { due: MonotonicTime, id: Id<Action> }
 
+type Schedules = Map<HookKey, Heap<Appointment>>
+
 // An attempt that has been started, and the action as it was then.
 internal data Started { id: Id<Action>, action: Action }
 
@@ -38,7 +40,7 @@ internal type Ledger {
   releases: NamedIdMap<Text, Release> = NamedIdMap.new(),
   internal readonly actions: IdMap<Action> = IdMap.new(),
   links: Groups<Release, Action> = Groups.new(),
-  schedules: Map<HookKey, Heap<Appointment>> = Map(),
+  schedules: Schedules = Map(),
   scheduled: Notify,
 }
   claim @links.joins(@releases.by_id, @actions)
@@ -119,12 +121,16 @@ internal fn Ledger.record(edit self, report: Report, plans: [Plan], now: Monoton
   for plan in plans {
     id = @actions.add(Action(report, plan, now))
     @links.put(release, id)
-    @schedules.get_or_insert(@actions.at(id).hook_key(), Heap())
-      .push(Appointment { due: now, id }, is_earlier)
+    add_appointment(edit @schedules, @actions.at(id).hook_key(), Appointment { due: now, id })
   }
 
   @scheduled.wake_all()
   :accepted
+}
+
+// This isn't a method, since the ledger's claims don't hold again until it has returned.
+fn add_appointment(edit schedules: Schedules, key: HookKey, appointment: Appointment) {
+  schedules.get_or_insert(key, Heap()).push(appointment, is_earlier)
 }
 
 // This is woken whenever an attempt is scheduled.
@@ -274,25 +280,12 @@ internal fn Ledger.finish(
   if not action.is_making(attempt) { return }
   action.finish(outcome, now)
   if action.progress is :waiting(due) {
-    @schedules.get_or_insert(action.hook_key(), Heap()).push(Appointment { due, id }, is_earlier)
+    add_appointment(edit @schedules, action.hook_key(), Appointment { due, id })
     @scheduled.wake_all()
   }
 }
 
-spec fn is_rewound(
-  action: Action,
-  earlier: Action,
-  from: MonotonicTime,
-  to: MonotonicTime,
-) -> Bool {
-  action.is_rescheduled(earlier)
-    and if earlier.progress is :waiting(was_due) and action.progress is :waiting(due) {
-      max(due - to, 0s) == max(was_due - from, 0s)
-    }
-}
-
-// Moves every action to a clock that has been set back, from `from` to `to`. One that's overdue may
-// be so by more than that clock can show, so those just keep their order, a microsecond apart.
+// Moves every action to a clock that has been set back, from `from` to `to`.
 internal fn Ledger.rewind(edit self, from: MonotonicTime, to: MonotonicTime) {
   proved require to <= from
 
@@ -311,50 +304,87 @@ internal fn Ledger.rewind(edit self, from: MonotonicTime, to: MonotonicTime) {
   for position in 0..@actions.size() {
     invariant identical(@actions.ids(), (old @actions).ids())
     invariant @links.joins(@releases.by_id, @actions)
-    invariant every id: Id<Action> {
-      if (old @actions).get(id) is some(earlier) {
-        @actions.get(id) is some(action)
-          and @actions.position_of(id) == (old @actions).position_of(id)
-          and if @actions.position_of(id) < position {
-            is_rewound(action, earlier, from, to)
-          } else {
-            action == earlier
-          }
-      } else {
-        not @actions.has(id)
-      }
-    }
-
-    // The schedules have just the actions that have been moved.
-    invariant every key, schedule in @schedules {
-      is_heap(schedule.items(), is_earlier) and every appointment in schedule.items() {
-        @actions.get(appointment.id) is some(action)
-          and @actions.position_of(appointment.id) < position
-          and action.progress == :waiting(appointment.due)
-          and action.hook_key() == key
-      }
-    }
-
-    invariant every id: Id<Action> {
-      if @actions.get(id) is some(action)
-          and @actions.position_of(id) < position
-          and action.progress is :waiting(due) {
-        @schedules.get(action.hook_key()) is some(schedule)
-          and schedule.items().count(each => each == Appointment { due, id }) == 1
-      }
-    }
+    invariant are_rewound_before(position, @actions, old @actions, from, to)
+    invariant are_only_scheduled_before(position, @actions, @schedules)
+    invariant are_scheduled_before(position, @actions, @schedules)
 
     id = @actions.id_at(position)
     edit action = @actions.at(id)
     :waiting(was_due) = action.progress else continue
-    due = if was_due > from {
-      to + (was_due - from)
-    } else {
-      to - 1us * (overdue.size - overdue.partition_point(other => other < was_due))
-    }
-
+    due = if was_due > from { to + (was_due - from) } else { to - lateness(was_due, overdue) }
     action.reschedule(due)
-    @schedules.get_or_insert(action.hook_key(), Heap()).push(Appointment { due, id }, is_earlier)
+    add_appointment(edit @schedules, action.hook_key(), Appointment { due, id })
+  }
+}
+
+// Says how long ago an overdue action came due, once it's rewound. The real time may be more than
+// the new clock can show, so they just keep their order. Each gets a microsecond for each of the
+// sorted `overdue` times that's no earlier than its own, so a tie stays a tie.
+fn lateness(was_due: MonotonicTime, overdue: [MonotonicTime]) -> Duration {
+  earlier_count = overdue.partition_point(other => other < was_due)
+  1us * (overdue.size - earlier_count)
+}
+
+spec fn is_rewound(
+  action: Action,
+  earlier: Action,
+  from: MonotonicTime,
+  to: MonotonicTime,
+) -> Bool {
+  action.is_rescheduled(earlier)
+    and if earlier.progress is :waiting(was_due) and action.progress is :waiting(due) {
+      max(due - to, 0s) == max(was_due - from, 0s)
+    }
+}
+
+// Says that the actions before this position have been rewound, and the rest are as they were.
+spec fn are_rewound_before(
+  position: Int,
+  actions: IdMap<Action>,
+  originals: IdMap<Action>,
+  from: MonotonicTime,
+  to: MonotonicTime,
+) -> Bool {
+  every id: Id<Action> {
+    if originals.get(id) is some(earlier) {
+      actions.get(id) is some(action)
+        and actions.position_of(id) == originals.position_of(id)
+        and if actions.position_of(id) < position {
+          is_rewound(action, earlier, from, to)
+        } else {
+          action == earlier
+        }
+    } else {
+      not actions.has(id)
+    }
+  }
+}
+
+// Says that each appointment is for a waiting action before this position.
+spec fn are_only_scheduled_before(
+  position: Int,
+  actions: IdMap<Action>,
+  schedules: Schedules,
+) -> Bool {
+  every key, schedule in schedules {
+    is_heap(schedule.items(), is_earlier) and every appointment in schedule.items() {
+      actions.get(appointment.id) is some(action)
+        and actions.position_of(appointment.id) < position
+        and action.progress == :waiting(appointment.due)
+        and action.hook_key() == key
+    }
+  }
+}
+
+// Says that each waiting action before this position has exactly one appointment.
+spec fn are_scheduled_before(position: Int, actions: IdMap<Action>, schedules: Schedules) -> Bool {
+  every id: Id<Action> {
+    if actions.get(id) is some(action)
+        and actions.position_of(id) < position
+        and action.progress is :waiting(due) {
+      schedules.get(action.hook_key()) is some(schedule)
+        and schedule.items().count(each => each == Appointment { due, id }) == 1
+    }
   }
 }
 
