@@ -17,7 +17,7 @@
 - A later verdict, even a pass, cancels no action and lifts no refusal.
 - An action keeps the `Retry` that it was queued with, whichever set of hooks runs it.
 - A runner's actions start in the order they come due, and then in the order they were registered and queued. None waits for another to end.
-- A runner isn't delayed or kept busy by an action that it has no hook for.
+- A runner leaves an action that it has no hook for exactly as it is, and isn't delayed or kept busy by it.
 - A delay is counted from the end of the failed attempt, and has no jitter. It's on the monotonic clock, so setting the time of day moves nothing while the queue is open.
 - An attempt has failed if it panics, or if a timeout or a cancel interrupts it, even if the action then returns normally. A panic's message is logged, and isn't kept as the last error.
 - If an action fails after a timeout or a cancel, its last error says so before the reason. A wait that it asks for still counts.
