@@ -313,6 +313,12 @@ internal fn Ledger.rewind(edit self, from: MonotonicTime, to: MonotonicTime) {
     :waiting(was_due) = action.progress else continue
     due = if was_due > from { to + (was_due - from) } else { to - lateness(was_due, overdue) }
     action.reschedule(due)
+
+    // It has no appointment yet, so this will be its only one.
+    prove if @schedules.get(action.hook_key()) is some(schedule) {
+      schedule.items().count(each => each == Appointment { due, id }) == 0
+    }
+
     add_appointment(edit @schedules, action.hook_key(), Appointment { due, id })
   }
 }
