@@ -1,5 +1,6 @@
 #!/bin/sh
 # Follows README.md's first example in a new project, and checks that it prints what's shown there.
+# Run it from the top of the project.
 set -eu
 
 package=$PWD
